@@ -1,0 +1,36 @@
+// The HTTP routes by which a dispatcher plays.
+import error
+import json { Json }
+import server/http { Created, Reply, Request, Response, SignedIn }
+import server/private_rows { Private }
+import server/verbs { Verbs }
+import ./access
+import ./district { District, Seed }
+import ./state { database }
+import ./views { DistrictView }
+
+pub fn add_routes(edit router: http.Router<Text>) {
+  router.write("POST /district", start_season)
+  router.read("GET /district", show_district)
+}
+
+data NewSeason is Json { seed: Seed? }
+
+fn start_season(caller: SignedIn<Text>, request: Request, new: NewSeason) -> Response {
+  district = District(new.seed else Random.below(1_000_000_000))
+  database.write(request, caller, (state, tx) => {
+    if state.districts.has(tx.user_id) {
+      fail error.conflict("you already have a district", code: "has_district")
+    }
+
+    state.districts.insert(tx.user_id, Private(tx.user_id, district))
+    Created(views.of_district(district)).respond()
+  })
+}
+
+fn show_district(caller: SignedIn<Text>, request: Request) -> DistrictView {
+  database.read(
+    request,
+    state => views.of_district(access.own_district(state, access.viewer_for(caller))),
+  )
+}

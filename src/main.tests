@@ -1,0 +1,82 @@
+// These tests run the real server on a simulated network, disk and clock.
+import tasks
+import server/access_test { Customer }
+import server/request_search
+import server/scenarios { TestClient, anonymous, as_user, day, kill, start, wait }
+import server/two_worlds
+
+fn with_server(scenario: fn()) { scenarios.run(main, scenario) }
+
+fn sign_up(name: Str) -> TestClient {
+  as_user(name).with_login(anonymous().post("/join", "name={name}&password={name}+password", :form))
+}
+
+fn log_in(name: Str) -> TestClient {
+  as_user(name)
+    .with_login(anonymous().post("/login", "name={name}&password={name}+password", :form))
+}
+
+test "a dispatcher gets one district, which survives a crash" with scenarios {
+  with_server(() => {
+    ann = sign_up("ann")
+    expect anonymous().post("/district", `{}`).status() == 401
+    expect ann.post("/district", `{"seed":-1}`).status() == 400
+    expect ann.get("/district").status() == 404
+
+    started = ann.post("/district", `{"seed":7}`)
+    expect started.status() == 201
+    expect started.int_at("seed") == 7 and started.int_at("farms.size") == 16
+
+    kill()
+    start([])
+    expect ann.get("/district").body == started.body
+    expect ann.post("/district", `{}`).text_at("error") == "has_district"
+  })
+}
+
+test "when two requests start a season at once, only one succeeds" with scenarios {
+  with_server(() => {
+    ann = sign_up("ann")
+    statuses =
+      simulate(only: [], () => tasks.map_index(2, _ => ann.post("/district", `{}`).status()))
+    expect statuses.has(201) and statuses.has(409)
+  })
+}
+
+// The next three tests find each route by themselves.
+fn set_up_customer(name: Str) -> Customer {
+  (owner, spare) = (sign_up(name), log_in(name))
+  expect owner.post("/district", `{}`).status() == 201
+  Customer { people: [owner], leavers: [(spare, spare.new_request("POST", "/logout", ""))] }
+}
+
+test "each route keeps dispatchers apart" with scenarios {
+  set_time_limit(5m)
+  access_test.run(with_server, set_up_customer)
+}
+
+test "no sequence of requests breaks a rule" (seed: request_search.Seed) with scenarios {
+  request_search.run(with_server, seed, set_up_customer)
+}
+
+// Logging in is left out. There Bo tries Ann's real password among many overlapping guesses, and is
+// sent a random token that depends on the order in which they finish.
+test "nobody else can tell that Ann has a district" with scenarios {
+  two_worlds.run(with_server, except: ["POST /login"], worlds => {
+    (ann, bo) = (sign_up("ann"), sign_up("bo"))
+    _ = worlds.secretly(
+      owner: ann,
+      outsiders: [bo, anonymous()],
+      () => ann.post("/district", `{"seed":7}`),
+    )
+  })
+}
+
+test "an old session needs the password to delete the account" with scenarios {
+  with_server(() => {
+    ann = sign_up("ann")
+    wait(day)
+    expect ann.delete("/me").status() == 403
+    expect ann.call("DELETE", "/me", `{"password":"ann password"}`).status() == 204
+  })
+}

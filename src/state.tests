@@ -1,0 +1,34 @@
+// These tests break each rule in `State.rules` on purpose. The routes never do, so nothing else
+// would notice if a rule were weakened or removed.
+
+// Returns whether the rules let `user_id` make this edit, to a State in which Ann has a district.
+fn is_allowed(user_id: Str, make_edit: fn(edit State)) -> Bool {
+  var before = State {}
+  give_district(edit before, "ann")
+  var after = copy before, tx = saved_state.fake_tx(user_id, Moment.epoch())
+  make_edit(edit after)
+  saved_state.run_rules(before, after, edit tx)
+  tx.broken_rule is none
+}
+
+fn give_district(edit state: State, owner: Str) {
+  state.districts.put(owner, Private(owner, District(1)))
+}
+
+test "a dispatcher can change only their own district" {
+  expect is_allowed("ann", state => state.districts.remove("ann"))
+  expect not is_allowed("bo", state => state.districts.remove("ann"))
+  expect not is_allowed("bo", state => give_district(edit state, "cy"))
+}
+
+test "a district belongs to whoever started it" {
+  expect is_allowed("bo", state => give_district(edit state, "bo"))
+  expect not is_allowed("bo", state => state.districts.put("bo", Private("ann", District(1))))
+}
+
+test "a removed member's district is deleted, and nobody else's is" {
+  var state = State {}, tx = saved_state.fake_tx("ann", Moment.epoch())
+  for owner in ["ann", "bo"] { give_district(edit state, owner) }
+  state.remove_member(edit tx, "ann")
+  expect state.districts.size() == 1 and state.districts.has("bo")
+}
