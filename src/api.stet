@@ -12,6 +12,7 @@ import ./views { DistrictView }
 pub fn add_routes(edit router: http.Router<Text>) {
   router.write("POST /district", start_season)
   router.read("GET /district", show_district)
+  router.write("DELETE /district", give_up_season)
 }
 
 data NewSeason is Json { seed: Seed? }
@@ -33,4 +34,12 @@ fn show_district(caller: SignedIn<Text>, request: Request) -> DistrictView {
     request,
     state => views.of_district(access.own_district(state, access.viewer_for(caller))),
   )
+}
+
+fn give_up_season(caller: SignedIn<Text>, request: Request) -> Response {
+  database.write(request, caller, (state, tx) => {
+    if not state.districts.has(tx.user_id) { fail error.not_found() }
+    state.districts.remove(tx.user_id)
+    http.empty(204)
+  })
 }

@@ -1,4 +1,5 @@
 // These tests run the real server on a simulated network, disk and clock.
+import json
 import tasks
 import server/access_test { Customer }
 import server/request_search
@@ -31,6 +32,18 @@ test "a dispatcher gets one district, which survives a crash" with scenarios {
     start([])
     expect ann.get("/district").body == started.body
     expect ann.post("/district", `{}`).text_at("error") == "has_district"
+  })
+}
+
+test "a dispatcher can give up a district, and have the same one again" with scenarios {
+  with_server(() => {
+    ann = sign_up("ann")
+    first = ann.post("/district", `{}`)
+    expect ann.delete("/district").status() == 204
+    expect ann.get("/district").status() == 404 and ann.delete("/district").status() == 404
+
+    same_seed = json.object().put("seed", first.int_at("seed")).finish()
+    expect ann.post("/district", same_seed).body == first.body
   })
 }
 
