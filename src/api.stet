@@ -5,6 +5,7 @@ import server/http { Created, Reply, Request, Response, SignedIn }
 import server/private_rows { Private }
 import server/verbs { Verbs }
 import ./access
+import ./calendar
 import ./district { District, Seed }
 import ./state { database }
 import ./views { DistrictView }
@@ -13,6 +14,7 @@ pub fn add_routes(edit router: http.Router<Text>) {
   router.write("POST /district", start_season)
   router.read("GET /district", show_district)
   router.write("DELETE /district", give_up_season)
+  router.write("POST /district/skip", skip_ahead)
 }
 
 data NewSeason is Json { seed: Seed? }
@@ -42,4 +44,33 @@ fn give_up_season(caller: SignedIn<Text>, request: Request) -> Response {
     state.districts.remove(tx.user_id)
     http.empty(204)
   })
+}
+
+// Every order that a dispatcher gives goes through here, and is answered with the district.
+fn give_order(
+  caller: SignedIn<Text>,
+  request: Request,
+  order: fn(edit District) fails error.Error,
+) -> Response {
+  database.write(request, caller, (state, tx) => {
+    var district = access.own_district(state, access.writer_for(tx))
+    if district.is_over() {
+      fail error.conflict("the season is over", code: "season_over")
+    }
+
+    order(edit district)
+    state.districts.put(tx.user_id, Private(tx.user_id, district))
+    http.json_of(200, views.of_district(district))
+  })
+}
+
+type Hours = Int where 1 <= it <= calendar.season_days * 24
+data Skip is Json { hours: Hours }
+
+fn skip_ahead(caller: SignedIn<Text>, request: Request, skip: Skip) -> Response {
+  give_order(
+    caller,
+    request,
+    district => district.run_until(district.now + skip.hours * calendar.hour),
+  )
 }

@@ -1,13 +1,59 @@
-// Dairy farms, and how a district's are invented.
+// Dairy farms: their milkings, and how a district's are invented.
 import random
+import ./calendar { Minute, hour }
+import ./logbook { Logbook }
+import ./milk { Tank }
 import ./roads { Place }
 
 pub const farm_count = 16
-const peak_liters_per_cow = 25  // in a day
+
+// Each milking's time of day, and what a cow gives at it at the top of the peak.
+table Milking | time: Int | peak_liters: Int {
+  morning     | 6 * hour  | 15
+  afternoon   | 16 * hour | 10
+}
+
+// Each day's yield as a percentage of the peak's, from the day before the season to its last.
+const yield_percent = [88, 90, 92, 94, 96, 98, 99, 100, 100, 100, 99, 98, 96, 94, 92]
+pub const peak_day = 8
 
 pub type Herd = Int where 1 <= it <= 1_000
 
-pub data Farm { name: Text, place: Place, cows: Herd, tank_liters: Int }
+pub data Farm { number: Int, name: Text, place: Place, cows: Herd, tank: Tank }
+
+fn Farm.liters_at(self, milking: Milking, day: Int) -> Size {
+  @cows * milking.peak_liters * yield_percent[day] / 100
+}
+
+pub fn Farm.liters_on(self, day: Int) -> Int {
+  Milking.all.sum(milking => @liters_at(milking, day))
+}
+
+// A farmer won't put fresh milk on top of milk that's too old, and dumps that first.
+fn Farm.milk(edit self, milking: Milking, now: Minute, edit log: Logbook) {
+  claim @tank.liters - old @tank.liters == log.totals.still_held() - (old log).totals.still_held()
+
+  // Good milk is never dumped, and none is spilled while there's room for it.
+  claim log.totals.dumped == old log.totals.dumped or (old @tank).is_too_old(now)
+  claim log.totals.spilled == old log.totals.spilled or @tank.liters == @tank.capacity
+
+  if @tank.is_too_old(now) { log.record(now, :dumped(@number, @tank.drain())) }
+
+  liters = @liters_at(milking, calendar.day_of(now))
+  log.count_milked(liters)
+  overflow = liters - @tank.fill(liters, now)
+  if overflow > 0 { log.record(now, :spilled(@number, overflow)) }
+}
+
+pub spec fn liters_held(farms: [Farm]) -> Int { farms.sum(farm => farm.tank.liters) }
+
+pub fn milk_if_due(edit farms: List<Farm>, now: Minute, edit log: Logbook) {
+  claim liters_held(farms) - liters_held(old farms)
+    == log.totals.still_held() - (old log).totals.still_held()
+
+  milking = Milking.all.first_where(each => each.time == calendar.time_of_day(now)) else return
+  for edit farm in farms { farm.milk(milking, now, edit log) }
+}
 
 const names: List<Text> = [
   "Ashgrove", "Braeburn", "Clearwater", "Dunmore", "Eastbank", "Fernhill", "Glenroy", "Hillview",
@@ -33,6 +79,8 @@ fn block_centers() -> List<Place> {
 
 // The same seed always gives the same farms.
 pub fn invent(seed: Int) -> List<Farm> {
+  claim liters_held(result) == 0
+
   var rng = random.new(seed), farms = List<Farm>()
   centers = rng.sample(block_centers(), farm_count)
   for index, center in centers {
@@ -44,8 +92,9 @@ pub fn invent(seed: Int) -> List<Farm> {
     cows = rng.between(18, 50) * 10
 
     // Every tank holds a day's milk at the peak, but only some hold two.
-    tank_liters = (cows * peak_liters_per_cow * rng.between(140, 260) / 100).round_up(500)
-    farms.push(Farm { name: names[index], place, cows, tank_liters })
+    peak_day_liters = cows * Milking.all.sum(milking => milking.peak_liters)
+    tank = Tank((peak_day_liters * rng.between(140, 260) / 100).round_up(500))
+    farms.push(Farm { number: index + 1, name: names[index], place, cows, tank })
   }
 
   farms

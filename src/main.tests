@@ -47,6 +47,31 @@ test "a dispatcher can give up a district, and have the same one again" with sce
   })
 }
 
+// Signs a dispatcher up, and starts their season in district 7.
+fn dispatcher(name: Str) -> TestClient {
+  client = sign_up(name)
+  expect client.post("/district", `{"seed":7}`).status() == 201
+  client
+}
+
+test "farm tanks fill as a dispatcher skips ahead, until the season ends" with scenarios {
+  with_server(() => {
+    ann = dispatcher("ann")
+    opening = ann.get("/district")
+    expect opening.text_at("farms.0.tank.good_until") == "day 2 06:00"
+    for hours in [0, 337] {
+      expect ann.post("/district/skip", json.object().put("hours", hours).finish()).status() == 400
+    }
+
+    later = ann.post("/district/skip", `{"hours":7}`)
+    expect later.text_at("now") == "day 1 07:00"
+    expect later.int_at("farms.0.tank.liters") > opening.int_at("farms.0.tank.liters")
+
+    expect ann.post("/district/skip", `{"hours":336}`).text_at("now") == "day 15 00:00"
+    expect ann.post("/district/skip", `{"hours":1}`).text_at("error") == "season_over"
+  })
+}
+
 test "when two requests start a season at once, only one succeeds" with scenarios {
   with_server(() => {
     ann = sign_up("ann")

@@ -1,11 +1,22 @@
 // What players are sent. These types are apart from the stored ones, so that either can change
 // without the other.
 import json { Json }
+import ./calendar
 import ./district { District }
 import ./farms { Farm }
+import ./milk { Tank }
 import ./roads
 
-pub data DistrictView is Json { seed: Int, farms: List<FarmView> }
+pub data DistrictView is Json { seed: Int, now: Text, is_over: Bool, farms: List<FarmView> }
+
+pub fn of_district(district: District) -> DistrictView {
+  DistrictView {
+    seed: district.seed,
+    now: calendar.text(district.now),
+    is_over: district.is_over(),
+    farms: district.farms.map(farm => of_farm(farm)),
+  }
+}
 
 pub data FarmView {
   number: Int,
@@ -14,23 +25,26 @@ pub data FarmView {
   km_north: Int,
   km_from_plant: Int,
   cows: Int,
-  tank_liters: Int,
+  liters_a_day_at_peak: Int,
+  tank: TankView,
 }
 
-pub fn of_district(district: District) -> DistrictView {
-  var farm_views = List<FarmView>()
-  for index, farm in district.farms { farm_views.push(of_farm(index + 1, farm)) }
-  DistrictView { seed: district.seed, farms: farm_views }
-}
-
-fn of_farm(number: Int, farm: Farm) -> FarmView {
+fn of_farm(farm: Farm) -> FarmView {
   FarmView {
-    number,
+    number: farm.number,
     name: farm.name,
     km_east: farm.place.east,
     km_north: farm.place.north,
     km_from_plant: roads.km_between(roads.plant, farm.place),
     cows: farm.cows,
-    tank_liters: farm.tank_liters,
+    liters_a_day_at_peak: farm.liters_on(farms.peak_day),
+    tank: of_tank(farm.tank),
   }
+}
+
+pub data TankView { liters: Int, capacity: Int, good_until: Text? }
+
+fn of_tank(tank: Tank) -> TankView {
+  good_until = tank.good_until().map(minute => calendar.text(minute))
+  TankView { liters: tank.liters, capacity: tank.capacity, good_until }
 }

@@ -1,0 +1,12 @@
+test "a season opens with a day's milk on the farms, and none lost" (seed: Seed) {
+  district = District(seed)
+  expect district.log.entries.is_empty()
+  for farm in district.farms { expect farm.tank.oldest == -18 * 60 }
+}
+
+test "milk that nobody collects is spilled or dumped, and the season ends" {
+  var district = District(7)
+  district.run_until(100 * day)
+  expect district.now == 14 * day and district.is_over()
+  expect district.log.totals.spilled > 0 and district.log.totals.dumped > 0
+}

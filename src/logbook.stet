@@ -1,0 +1,36 @@
+// The record of a season: what has happened, and the running totals.
+import server/store
+import ./calendar { Minute }
+
+// Amounts of milk are in liters.
+pub data Totals {
+  milked: Int = 0,
+  spilled: Int = 0,  // over the top of a farm's tank
+  dumped: Int = 0,   // by a farmer, because it was too old
+}
+
+// The milk that has to be in some tank, since it's recorded nowhere else.
+pub spec fn Totals.still_held(self) -> Int { @milked - @spilled - @dumped }
+
+// Farms are known by their numbers.
+pub type Event = spilled(farm: Int, liters: Int) | dumped(farm: Int, liters: Int)
+
+pub data Entry { at: Minute, event: Event }
+
+pub type Logbook { pub readonly totals: Totals = Totals {}, pub readonly entries: List<Entry> = [] }
+pub Logbook is store.Row
+pub Logbook is Equal
+
+pub fn Logbook.new() -> Logbook { Logbook {} }
+
+// This is the only way to count milk as lost, so every loss has an entry.
+pub fn Logbook.record(edit self, at: Minute, event: Event) {
+  match event {
+    :spilled(_, liters) => @totals.spilled += liters
+    :dumped(_, liters) => @totals.dumped += liters
+  }
+
+  @entries.push(Entry { at, event })
+}
+
+pub fn Logbook.count_milked(edit self, liters: Int) { @totals.milked += liters }
