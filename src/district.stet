@@ -3,6 +3,7 @@ import server/store
 import ./calendar { Minute, day, season_end }
 import ./farms { Farm }
 import ./logbook { Logbook }
+import ./plant { Plant }
 
 pub type Seed = Int where 0 <= it <= 999_999_999
 
@@ -10,11 +11,16 @@ pub type District {
   pub readonly seed: Seed,
   pub readonly now: Minute,  // the next minute to be played
   pub readonly farms: List<Farm>,
+  pub readonly plant: Plant,
   pub readonly log: Logbook,
 }
-  // Every liter is in a tank or recorded as lost.
+  // Every liter is in a tank, processed or recorded as lost.
   claim @log.totals.milked
-    == @farms.sum(farm => farm.tank.liters) + @log.totals.spilled + @log.totals.dumped
+    == @farms.sum(farm => farm.tank.liters)
+      + @plant.silo
+      + @log.totals.processed
+      + @log.totals.spilled
+      + @log.totals.dumped
   claim 0 <= @now <= season_end
 
 pub District is store.Row
@@ -24,7 +30,11 @@ pub District is Equal
 pub fn District.new(seed: Seed) -> District {
   var all_farms = farms.invent(seed), log = Logbook()
   for minute in -day..0 { farms.milk_if_due(edit all_farms, minute, edit log) }
-  District { seed, now: 0, farms: all_farms, log }
+
+  // The dryer is set to use the season's milk, so it's short before the peak and behind at the top.
+  plant = Plant(all_farms.sum(farm => farm.season_liters()) / season_end)
+  log.count_milked(plant.silo)
+  District { seed, now: 0, farms: all_farms, plant, log }
 }
 
 pub fn District.is_over(self) -> Bool { @now == season_end }
@@ -33,13 +43,22 @@ pub fn District.is_over(self) -> Bool { @now == season_end }
 pub fn District.run_until(edit self, target: Minute) {
   claim @now == max(old @now, min(target, season_end))
 
+  // Whatever else happens, a dryer that's being cleaned stays stopped until that's finished.
+  claim if old @plant.dryer is :stopped(clean_at) and @now <= clean_at {
+    @plant.dryer == :stopped(clean_at) and @log.totals.processed == old @log.totals.processed
+  }
+
   while @now < target and not @is_over() { @play_minute() }
 }
 
 fn District.play_minute(edit self) {
   require not @is_over()
   claim @now == old @now + 1
+  claim if old @plant.dryer is :stopped(clean_at) and @now <= clean_at {
+    @plant.dryer == :stopped(clean_at) and @log.totals.processed == old @log.totals.processed
+  }
 
   farms.milk_if_due(edit @farms, @now, edit @log)
+  @plant.run_dryer(@now, edit @log)
   @now += 1
 }

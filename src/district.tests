@@ -10,3 +10,10 @@ test "milk that nobody collects is spilled or dumped, and the season ends" {
   expect district.now == 14 * day and district.is_over()
   expect district.log.totals.spilled > 0 and district.log.totals.dumped > 0
 }
+
+test "with no deliveries, the dryer runs for ten hours and never again" (seed: Seed) {
+  var district = District(seed)
+  district.run_until(2 * day)
+  expect district.log.totals.processed == district.plant.draw * 600
+  expect district.log.totals.dryer_stopped_minutes == 38 * 60
+}

@@ -29,6 +29,12 @@ pub fn Farm.liters_on(self, day: Int) -> Int {
   Milking.all.sum(milking => @liters_at(milking, day))
 }
 
+pub fn Farm.season_liters(self) -> Int {
+  var liters = 0
+  for day in 1..=calendar.season_days { liters += @liters_on(day) }
+  liters
+}
+
 // A farmer won't put fresh milk on top of milk that's too old, and dumps that first.
 fn Farm.milk(edit self, milking: Milking, now: Minute, edit log: Logbook) {
   claim @tank.liters - old @tank.liters == log.totals.still_held() - (old log).totals.still_held()
@@ -50,6 +56,7 @@ pub spec fn liters_held(farms: [Farm]) -> Int { farms.sum(farm => farm.tank.lite
 pub fn milk_if_due(edit farms: List<Farm>, now: Minute, edit log: Logbook) {
   claim liters_held(farms) - liters_held(old farms)
     == log.totals.still_held() - (old log).totals.still_held()
+  claim log.totals.processed == old log.totals.processed
 
   milking = Milking.all.first_where(each => each.time == calendar.time_of_day(now)) else return
   for edit farm in farms { farm.milk(milking, now, edit log) }

@@ -4,16 +4,22 @@ import ./calendar { Minute }
 
 // Amounts of milk are in liters.
 pub data Totals {
-  milked: Int = 0,
+  milked: Int = 0,  // including what the farms and the silo began with
+  processed: Int = 0,
   spilled: Int = 0,  // over the top of a farm's tank
   dumped: Int = 0,   // by a farmer, because it was too old
+  dryer_stopped_minutes: Int = 0,
 }
 
 // The milk that has to be in some tank, since it's recorded nowhere else.
-pub spec fn Totals.still_held(self) -> Int { @milked - @spilled - @dumped }
+pub spec fn Totals.still_held(self) -> Int { @milked - @processed - @spilled - @dumped }
 
 // Farms are known by their numbers.
-pub type Event = spilled(farm: Int, liters: Int) | dumped(farm: Int, liters: Int)
+pub type Event =
+  | spilled(farm: Int, liters: Int)
+  | dumped(farm: Int, liters: Int)
+  | dryer_ran_empty
+  | dryer_restarted
 
 pub data Entry { at: Minute, event: Event }
 
@@ -28,9 +34,14 @@ pub fn Logbook.record(edit self, at: Minute, event: Event) {
   match event {
     :spilled(_, liters) => @totals.spilled += liters
     :dumped(_, liters) => @totals.dumped += liters
+    :dryer_ran_empty | :dryer_restarted => {}
   }
 
   @entries.push(Entry { at, event })
 }
 
 pub fn Logbook.count_milked(edit self, liters: Int) { @totals.milked += liters }
+
+pub fn Logbook.count_processed(edit self, liters: Int) { @totals.processed += liters }
+
+pub fn Logbook.count_stopped_minute(edit self) { @totals.dryer_stopped_minutes += 1 }

@@ -72,6 +72,18 @@ test "farm tanks fill as a dispatcher skips ahead, until the season ends" with s
   })
 }
 
+test "a dispatcher is warned when the dryer will run empty, and sees it cleaned" with scenarios {
+  with_server(() => {
+    ann = dispatcher("ann")
+    expect ann.get("/district").text_at("plant.runs_empty_at") == "day 1 10:00"
+
+    emptied = ann.post("/district/skip", `{"hours":10}`)
+    expect emptied.text_at("plant.dryer") == "cleaning"
+    expect emptied.text_at("plant.cleaning_until") == "day 1 14:00"
+    expect ann.post("/district/skip", `{"hours":4}`).text_at("plant.dryer") == "waiting_for_milk"
+  })
+}
+
 test "when two requests start a season at once, only one succeeds" with scenarios {
   with_server(() => {
     ann = sign_up("ann")

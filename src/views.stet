@@ -1,21 +1,61 @@
 // What players are sent. These types are apart from the stored ones, so that either can change
 // without the other.
 import json { Json }
-import ./calendar
+import ./calendar { Minute }
 import ./district { District }
 import ./farms { Farm }
 import ./milk { Tank }
+import ./plant { Plant }
 import ./roads
 
-pub data DistrictView is Json { seed: Int, now: Text, is_over: Bool, farms: List<FarmView> }
+pub data DistrictView is Json {
+  seed: Int,
+  now: Text,
+  is_over: Bool,
+  plant: PlantView,
+  farms: List<FarmView>,
+}
 
 pub fn of_district(district: District) -> DistrictView {
   DistrictView {
     seed: district.seed,
     now: calendar.text(district.now),
     is_over: district.is_over(),
+    plant: of_plant(district.plant, district.now),
     farms: district.farms.map(farm => of_farm(farm)),
   }
+}
+
+pub type DryerStatus = running | cleaning | waiting_for_milk
+
+pub data PlantView {
+  silo_liters: Int,
+  silo_capacity: Int,
+  liters_an_hour: Int,
+  dryer: DryerStatus,
+  runs_empty_at: Text? = none,  // if no more milk comes
+  cleaning_until: Text? = none,
+  liters_to_restart: Int? = none,
+}
+
+fn of_plant(plant: Plant, now: Minute) -> PlantView {
+  var view = PlantView {
+    silo_liters: plant.silo,
+    silo_capacity: plant.silo_capacity(),
+    liters_an_hour: plant.draw * calendar.hour,
+    dryer: :running,
+  }
+
+  match plant.dryer {
+    :running => view.runs_empty_at = calendar.text(now + plant.silo.ceil_div(plant.draw))
+    :stopped(clean_at) => {
+      view.dryer = if now < clean_at { :cleaning } else { :waiting_for_milk }
+      if now < clean_at { view.cleaning_until = calendar.text(clean_at) }
+      view.liters_to_restart = plant.restart_liters()
+    }
+  }
+
+  view
 }
 
 pub data FarmView {

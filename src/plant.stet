@@ -1,0 +1,66 @@
+// The powder plant's silo, and the dryer that draws from it.
+import server/store
+import ./calendar { Minute, hour }
+import ./logbook { Logbook }
+
+const cleaning_minutes = 4 * hour
+
+// Amounts of milk, as the minutes for which they'd feed the dryer.
+const silo_minutes = 16 * hour
+const opening_minutes = 10 * hour
+const restart_minutes = 2 * hour
+
+pub type Draw = Int where 1 <= it <= 10_000  // liters a minute
+
+// A dryer that has stopped is being cleaned until `clean_at`, and after that it's waiting for milk.
+pub type Dryer = running | stopped(clean_at: Minute)
+
+pub type Plant { pub readonly draw: Draw, pub readonly silo: Int, pub readonly dryer: Dryer }
+  claim 0 <= @silo <= @draw * silo_minutes
+  claim @silo > 0 or @dryer is not :running
+
+pub Plant is store.Row
+pub Plant is Equal
+
+pub fn Plant.new(draw: Draw) -> Plant {
+  Plant { draw, silo: draw * opening_minutes, dryer: :running }
+}
+
+pub fn Plant.silo_capacity(self) -> Int { @draw * silo_minutes }
+
+pub fn Plant.restart_liters(self) -> Int { @draw * restart_minutes }
+
+// Runs the dryer, or leaves it standing, for the minute that begins at `now`.
+pub fn Plant.run_dryer(edit self, now: Minute, edit log: Logbook) {
+  claim @silo - old @silo == log.totals.still_held() - (old log).totals.still_held()
+  claim log.totals.processed - old log.totals.processed == old @silo - @silo
+
+  // A running dryer draws steadily, and the minute that empties the silo starts a full cleaning.
+  claim if old @dryer is :running { @silo == max(old @silo - @draw, 0) }
+  claim if old @dryer is :running {
+    @dryer == if @silo == 0 { :stopped(now + 1 + 4 * 60) } else { :running }
+  }
+
+  // It restarts as soon as it's clean and has two hours' milk, and never sooner.
+  claim if old @dryer is :stopped(clean_at) {
+    if now >= clean_at and old @silo >= 2 * 60 * @draw {
+      @dryer is :running
+    } else {
+      self == old self
+    }
+  }
+
+  if @dryer is :stopped(clean_at) {
+    if now < clean_at or @silo < @restart_liters() { return log.count_stopped_minute() }
+    @dryer = :running
+    log.record(now, :dryer_restarted)
+  }
+
+  drawn = min(@draw, @silo)
+  @silo -= drawn
+  log.count_processed(drawn)
+  if @silo == 0 {
+    @dryer = :stopped(now + 1 + cleaning_minutes)
+    log.record(now + 1, :dryer_ran_empty)
+  }
+}
