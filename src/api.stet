@@ -7,13 +7,16 @@ import server/verbs { Verbs }
 import ./access
 import ./calendar
 import ./district { District, Seed }
+import ./roster { Routes }
 import ./state { database }
+import ./tankers { TankerNumber }
 import ./views { DistrictView }
 
 pub fn add_routes(edit router: http.Router<Text>) {
   router.write("POST /district", start_season)
   router.read("GET /district", show_district)
   router.write("DELETE /district", give_up_season)
+  router.write("PUT /district/tankers/:tanker/routes", leave_routes)
   router.write("POST /district/skip", skip_ahead)
 }
 
@@ -62,6 +65,17 @@ fn give_order(
     state.districts.put(tx.user_id, Private(tx.user_id, district))
     http.json_of(200, views.of_district(district))
   })
+}
+
+data NewRoutes is Json { routes: Routes }
+
+fn leave_routes(
+  caller: SignedIn<Text>,
+  request: Request,
+  tanker: TankerNumber,
+  new: NewRoutes,
+) -> Response {
+  give_order(caller, request, district => district.leave_routes(tanker, new.routes))
 }
 
 type Hours = Int where 1 <= it <= calendar.season_days * 24

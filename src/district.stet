@@ -4,6 +4,8 @@ import ./calendar { Minute, day, season_end }
 import ./farms { Farm }
 import ./logbook { Logbook }
 import ./plant { Plant }
+import ./roster { Routes }
+import ./tankers { Tanker, TankerNumber }
 
 pub type Seed = Int where 0 <= it <= 999_999_999
 
@@ -11,6 +13,7 @@ pub type District {
   pub readonly seed: Seed,
   pub readonly now: Minute,  // the next minute to be played
   pub readonly farms: List<Farm>,
+  pub readonly tankers: List<Tanker>,
   pub readonly plant: Plant,
   pub readonly log: Logbook,
 }
@@ -34,10 +37,15 @@ pub fn District.new(seed: Seed) -> District {
   // The dryer is set to use the season's milk, so it's short before the peak and behind at the top.
   plant = Plant(all_farms.sum(farm => farm.season_liters()) / season_end)
   log.count_milked(plant.silo)
-  District { seed, now: 0, farms: all_farms, plant, log }
+  District { seed, now: 0, farms: all_farms, tankers: tankers.new_fleet(), plant, log }
 }
 
 pub fn District.is_over(self) -> Bool { @now == season_end }
+
+// A trip that's under way is finished as it was planned.
+pub fn District.leave_routes(edit self, tanker: TankerNumber, take routes: Routes) {
+  @tankers[tanker - 1].roster.replace_routes(routes)
+}
 
 // Plays on to `target`, or to the end of the season. Time never goes back.
 pub fn District.run_until(edit self, target: Minute) {

@@ -17,9 +17,10 @@ table Milking | time: Int | peak_liters: Int {
 const yield_percent = [88, 90, 92, 94, 96, 98, 99, 100, 100, 100, 99, 98, 96, 94, 92]
 pub const peak_day = 8
 
+pub type FarmNumber = Int where 1 <= it <= farm_count
 pub type Herd = Int where 1 <= it <= 1_000
 
-pub data Farm { number: Int, name: Text, place: Place, cows: Herd, tank: Tank }
+pub data Farm { number: FarmNumber, name: Text, place: Place, cows: Herd, tank: Tank }
 
 fn Farm.liters_at(self, milking: Milking, day: Int) -> Size {
   @cows * milking.peak_liters * yield_percent[day] / 100

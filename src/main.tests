@@ -3,7 +3,7 @@ import json
 import tasks
 import server/access_test { Customer }
 import server/request_search
-import server/scenarios { TestClient, anonymous, as_user, day, kill, start, wait }
+import server/scenarios { Reply, TestClient, anonymous, as_user, day, kill, start, wait }
 import server/two_worlds
 
 fn with_server(scenario: fn()) { scenarios.run(main, scenario) }
@@ -84,6 +84,45 @@ test "a dispatcher is warned when the dryer will run empty, and sees it cleaned"
   })
 }
 
+fn leave_routes(client: TestClient, tanker: Int, routes: Str) -> Reply {
+  client.put("/district/tankers/{tanker}/routes", "\{\"routes\":[{routes}]}")
+}
+
+test "a tanker's routes are saved, and replace its old ones" with scenarios {
+  with_server(() => {
+    ann = dispatcher("ann")
+    expect leave_routes(ann, 2, `{"leaves":"23:59","farms":[3,16]}`).status() == 200
+    expect leave_routes(ann, 2, `{"leaves":"06:30","farms":[1],"days":[2,4]}`).status() == 200
+
+    shown = ann.get("/district")
+    expect shown.int_at("farms.0.km_from_plant") == 22
+    expect shown.json_at("tankers.1.routes")
+      == `[{"leaves":"06:30","farms":[1],"days":[2,4],"km":44}]`
+    expect shown.int_at("tankers.0.routes.size") == 0
+  })
+}
+
+test "a route that can't be driven is refused" with scenarios {
+  with_server(() => {
+    ann = dispatcher("ann")
+    for tanker in [0, 4] { expect leave_routes(ann, tanker, "").status() == 404 }
+    for route in [
+      `{"leaves":"24:00","farms":[1]}`,
+      `{"leaves":"06:60","farms":[1]}`,
+      `{"leaves":"6:000","farms":[1]}`,
+      `{"leaves":"-1:00","farms":[1]}`,
+      `{"leaves":"06:00","farms":[]}`,
+      `{"leaves":"06:00","farms":[0]}`,
+      `{"leaves":"06:00","farms":[17]}`,
+      `{"leaves":"06:00","farms":[1,2,1]}`,
+      `{"leaves":"06:00","farms":[1],"days":[]}`,
+      `{"leaves":"06:00","farms":[1],"days":[15]}`,
+    ] {
+      expect leave_routes(ann, 1, route).status() == 400
+    }
+  })
+}
+
 test "when two requests start a season at once, only one succeeds" with scenarios {
   with_server(() => {
     ann = sign_up("ann")
@@ -97,6 +136,7 @@ test "when two requests start a season at once, only one succeeds" with scenario
 fn set_up_customer(name: Str) -> Customer {
   (owner, spare) = (sign_up(name), log_in(name))
   expect owner.post("/district", `{}`).status() == 201
+  expect leave_routes(owner, 1, `{"leaves":"00:30","farms":[1,2]}`).status() == 200
   Customer { people: [owner], leavers: [(spare, spare.new_request("POST", "/logout", ""))] }
 }
 

@@ -7,12 +7,15 @@ import ./farms { Farm }
 import ./milk { Tank }
 import ./plant { Plant }
 import ./roads
+import ./roster { Days, Route }
+import ./tankers { Tanker }
 
 pub data DistrictView is Json {
   seed: Int,
   now: Text,
   is_over: Bool,
   plant: PlantView,
+  tankers: List<TankerView>,
   farms: List<FarmView>,
 }
 
@@ -22,6 +25,7 @@ pub fn of_district(district: District) -> DistrictView {
     now: calendar.text(district.now),
     is_over: district.is_over(),
     plant: of_plant(district.plant, district.now),
+    tankers: district.tankers.map(tanker => of_tanker(tanker, district.farms)),
     farms: district.farms.map(farm => of_farm(farm)),
   }
 }
@@ -56,6 +60,26 @@ fn of_plant(plant: Plant, now: Minute) -> PlantView {
   }
 
   view
+}
+
+pub data TankerView { number: Int, routes: List<RouteView> }
+
+fn of_tanker(tanker: Tanker, all_farms: [Farm]) -> TankerView {
+  TankerView {
+    number: tanker.number,
+    routes: tanker.roster.routes.map(route => of_route(route, all_farms)),
+  }
+}
+
+pub data RouteView { leaves: Text, farms: List<Int>, days: Days?, km: Int }
+
+fn of_route(route: Route, all_farms: [Farm]) -> RouteView {
+  RouteView {
+    leaves: "{route.leaves}",
+    farms: route.farms,
+    days: route.days,
+    km: roads.round_trip_km(route.farms.map(number => all_farms[number - 1].place)),
+  }
 }
 
 pub data FarmView {
