@@ -20,6 +20,7 @@ pub type District {
   // Every liter is in a tank, processed or recorded as lost.
   claim @log.totals.milked
     == @farms.sum(farm => farm.tank.liters)
+      + @tankers.sum(tanker => tanker.load.liters)
       + @plant.silo
       + @log.totals.processed
       + @log.totals.spilled
@@ -67,6 +68,8 @@ fn District.play_minute(edit self) {
   }
 
   farms.milk_if_due(edit @farms, @now, edit @log)
+  tankers.make_stops(edit @tankers, edit @farms, @now, edit @log)
+  tankers.drive(edit @tankers, @farms, @now, edit @log)
   @plant.run_dryer(@now, edit @log)
   @now += 1
 }

@@ -8,16 +8,20 @@ pub data Totals {
   processed: Int = 0,
   spilled: Int = 0,  // over the top of a farm's tank
   dumped: Int = 0,   // by a farmer, because it was too old
+  km: Int = 0,
   dryer_stopped_minutes: Int = 0,
 }
 
 // The milk that has to be in some tank, since it's recorded nowhere else.
 pub spec fn Totals.still_held(self) -> Int { @milked - @processed - @spilled - @dumped }
 
-// Farms are known by their numbers.
+// Farms and tankers are known by their numbers.
 pub type Event =
   | spilled(farm: Int, liters: Int)
   | dumped(farm: Int, liters: Int)
+  | set_out(tanker: Int, farms: List<Int>)
+  | collected(tanker: Int, farm: Int, liters: Int, left_behind: Int)
+  | turned_back(tanker: Int, missed_farms: List<Int>)
   | dryer_ran_empty
   | dryer_restarted
 
@@ -30,10 +34,11 @@ pub Logbook is Equal
 pub fn Logbook.new() -> Logbook { Logbook {} }
 
 // This is the only way to count milk as lost, so every loss has an entry.
-pub fn Logbook.record(edit self, at: Minute, event: Event) {
+pub fn Logbook.record(edit self, at: Minute, take event: Event) {
   match event {
     :spilled(_, liters) => @totals.spilled += liters
     :dumped(_, liters) => @totals.dumped += liters
+    :set_out(_, _) | :collected(_, _, _, _) | :turned_back(_, _) => {}
     :dryer_ran_empty | :dryer_restarted => {}
   }
 
@@ -43,5 +48,7 @@ pub fn Logbook.record(edit self, at: Minute, event: Event) {
 pub fn Logbook.count_milked(edit self, liters: Int) { @totals.milked += liters }
 
 pub fn Logbook.count_processed(edit self, liters: Int) { @totals.processed += liters }
+
+pub fn Logbook.count_km(edit self) { @totals.km += 1 }
 
 pub fn Logbook.count_stopped_minute(edit self) { @totals.dryer_stopped_minutes += 1 }

@@ -102,6 +102,19 @@ test "a tanker's routes are saved, and replace its old ones" with scenarios {
   })
 }
 
+test "a trip that's under way is finished, even if its route is taken away" with scenarios {
+  with_server(() => {
+    ann = dispatcher("ann")
+    _ = leave_routes(ann, 1, `{"leaves":"00:50","farms":[1]}`)
+    on_the_road = ann.post("/district/skip", `{"hours":1}`)
+    expect on_the_road.json_at("tankers.0.doing")
+      == `{"what":"driving_to_farm","farm":1,"until":"day 1 01:12"}`
+
+    expect leave_routes(ann, 1, "").status() == 200
+    expect ann.post("/district/skip", `{"hours":1}`).int_at("farms.0.tank.liters") == 0
+  })
+}
+
 test "a route that can't be driven is refused" with scenarios {
   with_server(() => {
     ann = dispatcher("ann")
@@ -159,6 +172,8 @@ test "nobody else can tell that Ann has a district" with scenarios {
       outsiders: [bo, anonymous()],
       () => ann.post("/district", `{"seed":7}`),
     )
+
+    for outsider in [bo, anonymous()] { _ = leave_routes(outsider, 1, "") }
   })
 }
 

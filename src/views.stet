@@ -3,12 +3,12 @@
 import json { Json }
 import ./calendar { Minute }
 import ./district { District }
-import ./farms { Farm }
+import ./farms { Farm, FarmNumber }
 import ./milk { Tank }
 import ./plant { Plant }
 import ./roads
 import ./roster { Days, Route }
-import ./tankers { Tanker }
+import ./tankers { Activity, Tanker }
 
 pub data DistrictView is Json {
   seed: Int,
@@ -62,12 +62,45 @@ fn of_plant(plant: Plant, now: Minute) -> PlantView {
   view
 }
 
-pub data TankerView { number: Int, routes: List<RouteView> }
+pub data TankerView {
+  number: Int,
+  doing: ActivityView,
+  stops_left: List<FarmNumber>,
+  load: TankView,
+  routes: List<RouteView>,
+  overdue: List<RouteView>,
+}
 
 fn of_tanker(tanker: Tanker, all_farms: [Farm]) -> TankerView {
   TankerView {
     number: tanker.number,
+    doing: of_activity(tanker.activity),
+    stops_left: tanker.stops_left,
+    load: of_tank(tanker.load),
     routes: tanker.roster.routes.map(route => of_route(route, all_farms)),
+    overdue: tanker.roster.overdue.map(route => of_route(route, all_farms)),
+  }
+}
+
+pub data ActivityView { what: Text, farm: Int? = none, since: Text? = none, until: Text? = none }
+
+fn of_activity(activity: Activity) -> ActivityView {
+  match activity {
+    :parked => ActivityView { what: "parked" }
+    :driving_to_farm(farm, arrives) => ActivityView {
+      what: "driving_to_farm",
+      farm,
+      until: calendar.text(arrives),
+    }
+    :loading(farm, until) => ActivityView { what: "loading", farm, until: calendar.text(until) }
+    :driving_to_plant(arrives) => ActivityView {
+      what: "driving_to_plant",
+      until: calendar.text(arrives),
+    }
+    :waiting_to_unload(since) => ActivityView {
+      what: "waiting_to_unload",
+      since: calendar.text(since),
+    }
   }
 }
 
