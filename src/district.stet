@@ -6,6 +6,7 @@ import ./logbook { Logbook }
 import ./plant { Plant }
 import ./roster { Routes }
 import ./tankers { Tanker, TankerNumber }
+import ./yard
 
 pub type Seed = Int where 0 <= it <= 999_999_999
 
@@ -25,6 +26,7 @@ pub type District {
       + @log.totals.processed
       + @log.totals.spilled
       + @log.totals.dumped
+      + @log.totals.rejected
   claim 0 <= @now <= season_end
 
 pub District is store.Row
@@ -69,6 +71,7 @@ fn District.play_minute(edit self) {
 
   farms.milk_if_due(edit @farms, @now, edit @log)
   tankers.make_stops(edit @tankers, edit @farms, @now, edit @log)
+  yard.unload(edit @tankers, edit @plant, @now, edit @log)
   tankers.drive(edit @tankers, @farms, @now, edit @log)
   @plant.run_dryer(@now, edit @log)
   @now += 1

@@ -6,14 +6,15 @@ import ./calendar { Minute }
 pub data Totals {
   milked: Int = 0,  // including what the farms and the silo began with
   processed: Int = 0,
-  spilled: Int = 0,  // over the top of a farm's tank
-  dumped: Int = 0,   // by a farmer, because it was too old
+  spilled: Int = 0,   // over the top of a farm's tank
+  dumped: Int = 0,    // by a farmer, because it was too old
+  rejected: Int = 0,  // at the plant, because it was too old
   km: Int = 0,
   dryer_stopped_minutes: Int = 0,
 }
 
 // The milk that has to be in some tank, since it's recorded nowhere else.
-pub spec fn Totals.still_held(self) -> Int { @milked - @processed - @spilled - @dumped }
+pub spec fn Totals.still_held(self) -> Int { @milked - @processed - @spilled - @dumped - @rejected }
 
 // Farms and tankers are known by their numbers.
 pub type Event =
@@ -22,6 +23,8 @@ pub type Event =
   | set_out(tanker: Int, farms: List<Int>)
   | collected(tanker: Int, farm: Int, liters: Int, left_behind: Int)
   | turned_back(tanker: Int, missed_farms: List<Int>)
+  | delivered(tanker: Int, liters: Int)
+  | rejected(tanker: Int, liters: Int)
   | dryer_ran_empty
   | dryer_restarted
 
@@ -38,8 +41,9 @@ pub fn Logbook.record(edit self, at: Minute, take event: Event) {
   match event {
     :spilled(_, liters) => @totals.spilled += liters
     :dumped(_, liters) => @totals.dumped += liters
+    :rejected(_, liters) => @totals.rejected += liters
     :set_out(_, _) | :collected(_, _, _, _) | :turned_back(_, _) => {}
-    :dryer_ran_empty | :dryer_restarted => {}
+    :delivered(_, _) | :dryer_ran_empty | :dryer_restarted => {}
   }
 
   @entries.push(Entry { at, event })

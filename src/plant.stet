@@ -2,6 +2,7 @@
 import server/store
 import ./calendar { Minute, hour }
 import ./logbook { Logbook }
+import ./milk { Tank }
 
 const cleaning_minutes = 4 * hour
 
@@ -28,7 +29,18 @@ pub fn Plant.new(draw: Draw) -> Plant {
 
 pub fn Plant.silo_capacity(self) -> Int { @draw * silo_minutes }
 
+pub fn Plant.silo_room(self) -> Int { @silo_capacity() - @silo }
+
 pub fn Plant.restart_liters(self) -> Int { @draw * restart_minutes }
+
+// This is the only way into the silo, so milk that's past the limit never reaches the dryer.
+pub fn Plant.take_in(edit self, edit load: Tank, now: Minute) {
+  proved require if load.oldest is some(milked) { now - milked <= 48 * 60 }
+  proved require load.liters <= @silo_room()
+  claim @silo == old @silo + old load.liters and load.liters == 0
+
+  @silo += load.drain()
+}
 
 // Runs the dryer, or leaves it standing, for the minute that begins at `now`.
 pub fn Plant.run_dryer(edit self, now: Minute, edit log: Logbook) {

@@ -21,6 +21,7 @@ pub type Activity =
   | loading(farm: FarmNumber, until: Minute)
   | driving_to_plant(arrives: Minute)
   | waiting_to_unload(since: Minute)
+  | unloading(until: Minute)
 
 pub data Tanker {
   number: TankerNumber,

@@ -101,6 +101,7 @@ fn of_activity(activity: Activity) -> ActivityView {
       what: "waiting_to_unload",
       since: calendar.text(since),
     }
+    :unloading(until) => ActivityView { what: "unloading", until: calendar.text(until) }
   }
 }
 
