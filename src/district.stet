@@ -72,6 +72,7 @@ fn District.play_minute(edit self) {
   farms.milk_if_due(edit @farms, @now, edit @log)
   tankers.make_stops(edit @tankers, edit @farms, @now, edit @log)
   yard.unload(edit @tankers, edit @plant, @now, edit @log)
+  yard.wash(edit @tankers, @now, edit @log)
   tankers.drive(edit @tankers, @farms, @now, edit @log)
   @plant.run_dryer(@now, edit @log)
   @now += 1

@@ -25,6 +25,7 @@ pub type Event =
   | turned_back(tanker: Int, missed_farms: List<Int>)
   | delivered(tanker: Int, liters: Int)
   | rejected(tanker: Int, liters: Int)
+  | washed(tanker: Int)
   | dryer_ran_empty
   | dryer_restarted
 
@@ -43,7 +44,7 @@ pub fn Logbook.record(edit self, at: Minute, take event: Event) {
     :dumped(_, liters) => @totals.dumped += liters
     :rejected(_, liters) => @totals.rejected += liters
     :set_out(_, _) | :collected(_, _, _, _) | :turned_back(_, _) => {}
-    :delivered(_, _) | :dryer_ran_empty | :dryer_restarted => {}
+    :delivered(_, _) | :washed(_) | :dryer_ran_empty | :dryer_restarted => {}
   }
 
   @entries.push(Entry { at, event })

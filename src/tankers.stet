@@ -8,6 +8,7 @@ import ./roster { Roster }
 
 pub const tanker_count = 3
 const tanker_liters = 26_000
+pub const loads_between_washes = 3
 
 // A stop takes a while to hook up, and longer the more there is to pump.
 const hook_up_minutes = 10
@@ -22,6 +23,8 @@ pub type Activity =
   | driving_to_plant(arrives: Minute)
   | waiting_to_unload(since: Minute)
   | unloading(until: Minute)
+  | waiting_for_wash(since: Minute)
+  | washing(until: Minute)
 
 pub data Tanker {
   number: TankerNumber,
@@ -29,6 +32,7 @@ pub data Tanker {
   load: Tank = Tank(tanker_liters),
   activity: Activity = :parked,
   stops_left: List<FarmNumber> = [],  // on this trip, after the farm in `activity`
+  loads_until_wash: Size = loads_between_washes,
 }
 
 pub fn new_fleet() -> List<Tanker> {

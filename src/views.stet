@@ -67,6 +67,7 @@ pub data TankerView {
   doing: ActivityView,
   stops_left: List<FarmNumber>,
   load: TankView,
+  loads_until_wash: Int,
   routes: List<RouteView>,
   overdue: List<RouteView>,
 }
@@ -77,6 +78,7 @@ fn of_tanker(tanker: Tanker, all_farms: [Farm]) -> TankerView {
     doing: of_activity(tanker.activity),
     stops_left: tanker.stops_left,
     load: of_tank(tanker.load),
+    loads_until_wash: tanker.loads_until_wash,
     routes: tanker.roster.routes.map(route => of_route(route, all_farms)),
     overdue: tanker.roster.overdue.map(route => of_route(route, all_farms)),
   }
@@ -102,6 +104,11 @@ fn of_activity(activity: Activity) -> ActivityView {
       since: calendar.text(since),
     }
     :unloading(until) => ActivityView { what: "unloading", until: calendar.text(until) }
+    :waiting_for_wash(since) => ActivityView {
+      what: "waiting_for_wash",
+      since: calendar.text(since),
+    }
+    :washing(until) => ActivityView { what: "washing", until: calendar.text(until) }
   }
 }
 

@@ -13,6 +13,7 @@ fn queued(number: TankerNumber, since: Minute, liters: Size, milked: Minute = 0)
 fn Yard.run_for(edit self, minutes: Int) {
   for now in 0..minutes {
     unload(edit @fleet, edit @plant, now, edit @log)
+    wash(edit @fleet, now, edit @log)
     @plant.run_dryer(now, edit @log)
   }
 }
@@ -44,6 +45,21 @@ test "a load is taken at exactly 48 hours, and refused a minute later" {
 test "a load that passes the limit in the queue is refused then" {
   var yard = Yard { fleet: [queued(1, -1, 26_000), queued(2, 0, 9_000, -2_870)] }
   yard.run_for(60)
-  expect yard.log.entries[1..] == [Entry { at: 11, event: :rejected(2, 9_000) }]
+  expect yard.log.entries[1..]
+    == [Entry { at: 11, event: :rejected(2, 9_000) }, Entry { at: 56, event: :washed(2) }]
+
   expect yard.log.totals.rejected == 9_000 and yard.plant.silo == 60_000 + 26_000 - 6_000
+}
+
+test "a tanker is washed after its third load, and waits its turn for that" {
+  var yard = Yard { fleet: [queued(1, 0, 1_000), queued(2, 0, 1_000), queued(3, 0, 1_000)] }
+  for index, edit tanker in yard.fleet {
+    tanker.loads_until_wash = if index == 1 { 2 } else { 1 }
+  }
+
+  yard.run_for(200)
+  expect yard.log.entries[3..]
+    == [Entry { at: 56, event: :washed(1) }, Entry { at: 101, event: :washed(3) }]
+  expect yard.fleet.map(tanker => tanker.loads_until_wash) == [3, 1, 3]
+  expect yard.fleet.all(tanker => tanker.activity is :parked)
 }
