@@ -45,6 +45,13 @@ pub fn District.new(seed: Seed) -> District {
 
 pub fn District.is_over(self) -> Bool { @now == season_end }
 
+// Whether this could be `earlier` played on: it's no further back, and its log has only grown.
+pub fn District.follows(self, earlier: District) -> Bool {
+  @seed == earlier.seed
+    and @now >= earlier.now
+    and @log.entries.first_items(earlier.log.entries.size) == earlier.log.entries[..]
+}
+
 // A trip that's under way is finished as it was planned.
 pub fn District.leave_routes(edit self, tanker: TankerNumber, take routes: Routes) {
   @tankers[tanker - 1].roster.replace_routes(routes)

@@ -17,3 +17,11 @@ test "with no deliveries, the dryer runs for ten hours and never again" (seed: S
   expect district.log.totals.processed == district.plant.draw * 600
   expect district.log.totals.dryer_stopped_minutes == 38 * 60
 }
+
+test "a district doesn't follow one in which other things happened" {
+  var idle = District(7), busy = District(7)
+  busy.leave_routes(1, [roster.Route { leaves: calendar.TimeOfDay { minutes: 0 }, farms: [1] }])
+  idle.run_until(day)
+  busy.run_until(2 * day)
+  expect busy.follows(District(7)) and not busy.follows(idle)
+}

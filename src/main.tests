@@ -136,6 +136,40 @@ test "a route that can't be driven is refused" with scenarios {
   })
 }
 
+test "the district runs on while its dispatcher is away, and while the server is down"
+    with scenarios {
+  with_server(() => {
+    (ann, bo) = (dispatcher("ann"), dispatcher("bo"))
+    for client in [ann, bo] {
+      _ = leave_routes(client, 1, `{"leaves":"07:00","farms":[1,2]}`)
+    }
+
+    expect ann.put("/district/clock", `{"pace":1441}`).status() == 400
+    expect ann.put("/district/clock", `{"pace":24}`).int_at("pace") == 24
+
+    wait(1h)
+    expect ann.get("/district").text_at("now") == "day 2 00:00"
+    kill()
+    wait(1h)
+    start([])
+
+    // Bo's clock is still stopped, and skipping brings his district to the same place.
+    expect ann.put("/district/clock", `{"pace":0}`).body
+      == bo.post("/district/skip", `{"hours":48}`).body
+  })
+}
+
+test "a new route isn't driven in the time that has already passed" with scenarios {
+  with_server(() => {
+    ann = dispatcher("ann")
+    _ = ann.put("/district/clock", `{"pace":60}`)
+    wait(8m)
+    _ = leave_routes(ann, 1, `{"leaves":"07:00","farms":[1]}`)
+    wait(8m)
+    expect ann.get("/district").text_at("farms.0.tank.good_until") == "day 2 06:00"
+  })
+}
+
 test "when two requests start a season at once, only one succeeds" with scenarios {
   with_server(() => {
     ann = sign_up("ann")
@@ -150,6 +184,7 @@ fn set_up_customer(name: Str) -> Customer {
   (owner, spare) = (sign_up(name), log_in(name))
   expect owner.post("/district", `{}`).status() == 201
   expect leave_routes(owner, 1, `{"leaves":"00:30","farms":[1,2]}`).status() == 200
+  expect owner.put("/district/clock", `{"pace":1}`).status() == 200
   Customer { people: [owner], leavers: [(spare, spare.new_request("POST", "/logout", ""))] }
 }
 

@@ -2,33 +2,42 @@
 import server/private_rows { Private }
 import server/saved_state { Tx }
 import server/store
-import ./district { District }
+import ./access
+import ./game { Game }
 
-// A district's key is its dispatcher's id, so each has at most one.
-pub type State { pub districts: store.Table<Text, Private<District>> = store.Table() }
+// A game's key is its dispatcher's id, so each has at most one.
+pub type State { pub games: store.Table<Text, Private<Game>> = store.Table() }
 pub State is store.Tables
 
 pub const database = saved_state.Database<State>.new()
 
 // Deletes a removed member's district. The library calls it as that member.
 pub fn State.remove_member(edit self, edit tx: Tx, _member_id: Str) {
-  State { districts: _ } = self  // A new table won't compile until it's listed here.
-  @districts.remove(tx.user_id)
+  State { games: _ } = self  // A new table won't compile until it's listed here.
+  @games.remove(tx.user_id)
 }
 
 pub State is saved_state.Stored {
   keeps_members = true
 
   fn rules(before: State, after: State, edit tx: Tx) {
-    State { districts } = after  // A new table won't compile until it's listed here.
+    State { games } = after  // A new table won't compile until it's listed here.
 
-    only_own = districts.all_changes(before.districts, (owner, _, _) => owner == tx.user_id)
+    only_own = games.all_changes(before.games, (owner, _, _) => owner == tx.user_id)
     kept_only_own = tx.keeps_rule("a dispatcher can change only their own district", only_own)
     proved require kept_only_own
 
-    true_owner =
-      districts.all_new_values(before.districts, row => row.owner, id => id == tx.user_id)
+    true_owner = games.all_new_values(before.games, row => row.owner, id => id == tx.user_id)
     kept_true_owner = tx.keeps_rule("a district belongs to whoever started it", true_owner)
     proved require kept_true_owner
+
+    viewer = access.writer_for(tx)
+    past_is_fixed = games.all_changes(before.games, (_, old_row, new_row) => {
+      earlier = access.read_game(viewer, old_row else return true) else return false
+      later = access.read_game(viewer, new_row else return true) else return false
+      later.district.follows(earlier.district)
+    })
+
+    tx.guard_rule("what has happened in a district stays as it was", past_is_fixed)
   }
 }

@@ -11,24 +11,35 @@ fn is_allowed(user_id: Str, make_edit: fn(edit State)) -> Bool {
   tx.broken_rule is none
 }
 
-fn give_district(edit state: State, owner: Str) {
-  state.districts.put(owner, Private(owner, District(1)))
-}
+fn give_district(edit state: State, owner: Str) { state.games.put(owner, Private(owner, Game(1))) }
 
 test "a dispatcher can change only their own district" {
-  expect is_allowed("ann", state => state.districts.remove("ann"))
-  expect not is_allowed("bo", state => state.districts.remove("ann"))
+  expect is_allowed("ann", state => state.games.remove("ann"))
+  expect not is_allowed("bo", state => state.games.remove("ann"))
   expect not is_allowed("bo", state => give_district(edit state, "cy"))
 }
 
 test "a district belongs to whoever started it" {
   expect is_allowed("bo", state => give_district(edit state, "bo"))
-  expect not is_allowed("bo", state => state.districts.put("bo", Private("ann", District(1))))
+  expect not is_allowed("bo", state => state.games.put("bo", Private("ann", Game(1))))
+}
+
+test "what has happened in a district stays as it was" {
+  var before = State {}, game = Game(1)
+  game.skip(60)
+  before.games.put("ann", Private("ann", game))
+
+  (seed, minutes, is_fair) = each((1, 60, true), (1, 6_000, true), (1, 59, false), (2, 60, false))
+  var after = copy before, tx = saved_state.fake_tx("ann", Moment.epoch()), next = Game(seed)
+  next.skip(minutes)
+  after.games.put("ann", Private("ann", next))
+  saved_state.run_rules(before, after, edit tx)
+  expect (tx.broken_rule is none) == is_fair
 }
 
 test "a removed member's district is deleted, and nobody else's is" {
   var state = State {}, tx = saved_state.fake_tx("ann", Moment.epoch())
   for owner in ["ann", "bo"] { give_district(edit state, owner) }
   state.remove_member(edit tx, "ann")
-  expect state.districts.size() == 1 and state.districts.has("bo")
+  expect state.games.size() == 1 and state.games.has("bo")
 }

@@ -2,8 +2,8 @@
 // without the other.
 import json { Json }
 import ./calendar { Minute }
-import ./district { District }
 import ./farms { Farm, FarmNumber }
+import ./game { Game }
 import ./milk { Tank }
 import ./plant { Plant }
 import ./roads
@@ -13,16 +13,19 @@ import ./tankers { Activity, Tanker }
 pub data DistrictView is Json {
   seed: Int,
   now: Text,
+  pace: Int,
   is_over: Bool,
   plant: PlantView,
   tankers: List<TankerView>,
   farms: List<FarmView>,
 }
 
-pub fn of_district(district: District) -> DistrictView {
+pub fn of_district(game: Game) -> DistrictView {
+  district = game.district
   DistrictView {
     seed: district.seed,
     now: calendar.text(district.now),
+    pace: game.pace(),
     is_over: district.is_over(),
     plant: of_plant(district.plant, district.now),
     tankers: district.tankers.map(tanker => of_tanker(tanker, district.farms)),
