@@ -8,6 +8,7 @@ import ./access
 import ./calendar
 import ./district { Seed }
 import ./game { Game, Pace }
+import ./report { Report }
 import ./roster { Routes }
 import ./state { database }
 import ./tankers { TankerNumber }
@@ -16,6 +17,7 @@ import ./views { DistrictView }
 pub fn add_routes(edit router: http.Router<Text>) {
   router.write("POST /district", start_season)
   router.read("GET /district", show_district)
+  router.read("GET /district/report", show_report)
   router.write("DELETE /district", give_up_season)
   router.write("PUT /district/tankers/:tanker/routes", leave_routes)
   router.write("PUT /district/clock", set_clock)
@@ -44,6 +46,10 @@ fn look<R: Copy + Owned>(caller: SignedIn<Text>, request: Request, view: pure fn
 
 fn show_district(caller: SignedIn<Text>, request: Request) -> DistrictView {
   look(caller, request, game => views.of_district(game))
+}
+
+fn show_report(caller: SignedIn<Text>, request: Request) -> Report {
+  look(caller, request, game => report.of_district(game.district))
 }
 
 fn give_up_season(caller: SignedIn<Text>, request: Request) -> Response {

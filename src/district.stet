@@ -83,4 +83,5 @@ fn District.play_minute(edit self) {
   tankers.drive(edit @tankers, @farms, @now, edit @log)
   @plant.run_dryer(@now, edit @log)
   @now += 1
+  if calendar.time_of_day(@now) == 0 { @log.close_day() }
 }

@@ -31,7 +31,12 @@ pub type Event =
 
 pub data Entry { at: Minute, event: Event }
 
-pub type Logbook { pub readonly totals: Totals = Totals {}, pub readonly entries: List<Entry> = [] }
+pub type Logbook {
+  pub readonly totals: Totals = Totals {},
+  pub readonly midnight_totals: List<Totals> = [],
+  pub readonly entries: List<Entry> = [],
+}
+
 pub Logbook is store.Row
 pub Logbook is Equal
 
@@ -57,3 +62,5 @@ pub fn Logbook.count_processed(edit self, liters: Int) { @totals.processed += li
 pub fn Logbook.count_km(edit self) { @totals.km += 1 }
 
 pub fn Logbook.count_stopped_minute(edit self) { @totals.dryer_stopped_minutes += 1 }
+
+pub fn Logbook.close_day(edit self) { @midnight_totals.push(@totals) }

@@ -170,6 +170,25 @@ test "a new route isn't driven in the time that has already passed" with scenari
   })
 }
 
+test "a dispatcher comes back to distance driven, milk rejected and the dryer's stopped hours"
+    with scenarios {
+  with_server(() => {
+    ann = dispatcher("ann")
+
+    // The farm's oldest milk is good until 06:00, but this trip isn't back until after that.
+    _ = leave_routes(ann, 1, `{"leaves":"05:30","farms":[1],"days":[2]}`)
+    _ = ann.put("/district/clock", `{"pace":60}`)
+    wait(32m)
+
+    shown = ann.get("/district/report")
+    expect shown.text_at("now") == "day 2 08:00" and shown.int_at("days.size") == 2
+    expect shown.int_at("season.km_driven") == 44
+    expect shown.int_at("season.liters_rejected") == 9_000  // the whole of its full tank
+    expect shown.int_at("season.dryer_stopped_minutes") == 22 * 60
+    expect shown.int_at("days.0.results.cost.stopped_dryer") == 14 * 3_000
+  })
+}
+
 test "when two requests start a season at once, only one succeeds" with scenarios {
   with_server(() => {
     ann = sign_up("ann")
