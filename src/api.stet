@@ -8,6 +8,7 @@ import ./access
 import ./calendar
 import ./district { Seed }
 import ./game { Game, Pace }
+import ./log_view { LogPage }
 import ./report { Report }
 import ./roster { Routes }
 import ./state { database }
@@ -18,6 +19,7 @@ pub fn add_routes(edit router: http.Router<Text>) {
   router.write("POST /district", start_season)
   router.read("GET /district", show_district)
   router.read("GET /district/report", show_report)
+  router.read("GET /district/log", show_log)
   router.write("DELETE /district", give_up_season)
   router.write("PUT /district/tankers/:tanker/routes", leave_routes)
   router.write("PUT /district/clock", set_clock)
@@ -50,6 +52,17 @@ fn show_district(caller: SignedIn<Text>, request: Request) -> DistrictView {
 
 fn show_report(caller: SignedIn<Text>, request: Request) -> Report {
   look(caller, request, game => report.of_district(game.district))
+}
+
+type PageSize = Int where 1 <= it <= 1_000
+data LogQuery is http.Query { from: Size = 0, limit: PageSize = 200, only_trouble: Bool = false }
+
+fn show_log(caller: SignedIn<Text>, request: Request, query: LogQuery) -> LogPage {
+  look(
+    caller,
+    request,
+    game => log_view.page(game.district, query.from, query.limit, query.only_trouble),
+  )
 }
 
 fn give_up_season(caller: SignedIn<Text>, request: Request) -> Response {

@@ -186,6 +186,11 @@ test "a dispatcher comes back to distance driven, milk rejected and the dryer's 
     expect shown.int_at("season.liters_rejected") == 9_000  // the whole of its full tank
     expect shown.int_at("season.dryer_stopped_minutes") == 22 * 60
     expect shown.int_at("days.0.results.cost.stopped_dryer") == 14 * 3_000
+
+    trouble = ann.get("/district/log?only_trouble=true")
+    expect trouble.text_at("entries.0.what") == "dryer_ran_empty"
+    expect trouble.contains("Tanker 1's load of 9,000 L was too old, and was refused.")
+    expect ann.get("/district/log?limit=0").status() == 400
   })
 }
 
