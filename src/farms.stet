@@ -52,6 +52,18 @@ fn Farm.milk(edit self, milking: Milking, now: Minute, edit log: Logbook) {
   if overflow > 0 { log.record(now, :spilled(@number, overflow)) }
 }
 
+// The first milking that will spill or dump milk here if no tanker calls, or none if the season
+// ends first.
+pub fn Farm.first_loss(self, now: Minute) -> Minute? {
+  var uncollected: List<Farm> = [self], log = Logbook()
+  for minute in now..calendar.season_end {
+    milk_if_due(edit uncollected, minute, edit log)
+    if not log.entries.is_empty() { return minute }
+  }
+
+  none
+}
+
 pub spec fn liters_held(farms: [Farm]) -> Int { farms.sum(farm => farm.tank.liters) }
 
 pub fn milk_if_due(edit farms: List<Farm>, now: Minute, edit log: Logbook) {

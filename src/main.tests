@@ -59,6 +59,7 @@ test "farm tanks fill as a dispatcher skips ahead, until the season ends" with s
     ann = dispatcher("ann")
     opening = ann.get("/district")
     expect opening.text_at("farms.0.tank.good_until") == "day 2 06:00"
+    expect opening.text_at("farms.0.loses_milk_at") == "day 1 16:00"
     for hours in [0, 337] {
       expect ann.post("/district/skip", json.object().put("hours", hours).finish()).status() == 400
     }

@@ -29,7 +29,7 @@ pub fn of_district(game: Game) -> DistrictView {
     is_over: district.is_over(),
     plant: of_plant(district.plant, district.now),
     tankers: district.tankers.map(tanker => of_tanker(tanker, district.farms)),
-    farms: district.farms.map(farm => of_farm(farm)),
+    farms: district.farms.map(farm => of_farm(farm, district.now)),
   }
 }
 
@@ -135,9 +135,10 @@ pub data FarmView {
   cows: Int,
   liters_a_day_at_peak: Int,
   tank: TankView,
+  loses_milk_at: Text?,  // if no tanker calls before then
 }
 
-fn of_farm(farm: Farm) -> FarmView {
+fn of_farm(farm: Farm, now: Minute) -> FarmView {
   FarmView {
     number: farm.number,
     name: farm.name,
@@ -147,6 +148,7 @@ fn of_farm(farm: Farm) -> FarmView {
     cows: farm.cows,
     liters_a_day_at_peak: farm.liters_on(farms.peak_day),
     tank: of_tank(farm.tank),
+    loses_milk_at: farm.first_loss(now).map(minute => calendar.text(minute)),
   }
 }
 
