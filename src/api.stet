@@ -9,6 +9,7 @@ import ./calendar
 import ./district { Seed }
 import ./game { Game, Pace }
 import ./log_view { LogPage }
+import ./map_view
 import ./report { Report }
 import ./roster { Routes }
 import ./state { database }
@@ -18,6 +19,7 @@ import ./views { DistrictView }
 pub fn add_routes(edit router: http.Router<Text>) {
   router.write("POST /district", start_season)
   router.read("GET /district", show_district)
+  router.read("GET /district/map", show_map)
   router.read("GET /district/report", show_report)
   router.read("GET /district/log", show_log)
   router.write("DELETE /district", give_up_season)
@@ -48,6 +50,10 @@ fn look<R: Copy + Owned>(caller: SignedIn<Text>, request: Request, view: pure fn
 
 fn show_district(caller: SignedIn<Text>, request: Request) -> DistrictView {
   look(caller, request, game => views.of_district(game))
+}
+
+fn show_map(caller: SignedIn<Text>, request: Request) -> Response {
+  http.text(200, look(caller, request, game => map_view.draw(game.district.farms)))
 }
 
 fn show_report(caller: SignedIn<Text>, request: Request) -> Report {

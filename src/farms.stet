@@ -82,8 +82,8 @@ const names: List<Text> = [
 ]
 
 // The land is divided into square blocks around the plant's, and each farm gets one to itself.
-const block_km = 8
-const blocks_each_way = 4
+pub const block_km = 8
+pub const blocks_each_way = 4
 
 fn block_centers() -> List<Place> {
   var centers = List<Place>()

@@ -31,6 +31,7 @@ test "a dispatcher gets one district, which survives a crash" with scenarios {
     kill()
     start([])
     expect ann.get("/district").body == started.body
+    expect ann.get("/district/map").contains("P is the plant")
     expect ann.post("/district", `{}`).text_at("error") == "has_district"
   })
 }
