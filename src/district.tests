@@ -1,3 +1,9 @@
+import random
+import ./audit
+import ./calendar { TimeOfDay }
+import ./report
+import ./roster { Days, Route, Stops }
+
 test "a season opens with a day's milk on the farms, and none lost" (seed: Seed) {
   district = District(seed)
   expect district.log.entries.is_empty()
@@ -20,8 +26,103 @@ test "with no deliveries, the dryer runs for ten hours and never again" (seed: S
 
 test "a district doesn't follow one in which other things happened" {
   var idle = District(7), busy = District(7)
-  busy.leave_routes(1, [roster.Route { leaves: calendar.TimeOfDay { minutes: 0 }, farms: [1] }])
+  busy.leave_routes(1, [Route { leaves: TimeOfDay { minutes: 0 }, farms: [1] }])
   idle.run_until(day)
   busy.run_until(2 * day)
   expect busy.follows(District(7)) and not busy.follows(idle)
+}
+
+const odd_days: Days = [1, 3, 5, 7, 9, 11, 13]
+const even_days: Days = [2, 4, 6, 8, 10, 12, 14]
+
+fn route(hours: Int, minutes: Int, take farms: Stops, take days: Days? = none) -> Route {
+  Route { leaves: TimeOfDay { minutes: hours * 60 + minutes }, farms, days }
+}
+
+// Plays district 7 to the end, with a list of routes for each tanker.
+fn season_with(plan: [Routes]) -> report.Results {
+  var district = District(7)
+  for index, routes in plan { district.leave_routes(index + 1, routes) }
+  district.run_until(season_end)
+  audit.check_season(district)
+  report.of_district(district).season
+}
+
+test "a good plan lets some farms wait a day, and loses almost nothing" {
+  results = season_with([
+    [
+      route(4, 0, [1, 5, 4], even_days),
+      route(7, 0, [4, 5], odd_days),
+      route(8, 0, [15], odd_days),
+      route(23, 0, [11], even_days),
+      route(23, 30, [2, 7], even_days),
+    ],
+    [
+      route(0, 0, [1, 11, 9], odd_days),
+      route(0, 30, [10, 8], even_days),
+      route(20, 30, [16], odd_days),
+      route(22, 0, [7, 8], odd_days),
+    ],
+    [
+      route(0, 0, [3, 13, 14], odd_days),
+      route(0, 30, [6], even_days),
+      route(4, 30, [2], even_days),
+      route(8, 0, [13], even_days),
+      route(11, 0, [12, 16], odd_days),
+    ],
+  ])
+
+  expect results.dryer_stopped_minutes == 0 and results.cost.lost_milk == 1_820
+  expect results.km_driven == 8_918
+}
+
+test "sending everything after the morning milking clogs the yard, and starves the dryer later" {
+  results = season_with([
+    [route(7, 0, [10, 7]), route(7, 0, [3, 13, 4]), route(7, 0, [15, 2])],
+    [route(7, 0, [9, 11]), route(7, 0, [5, 6]), route(7, 0, [8])],
+    [route(7, 0, [14, 1]), route(7, 0, [16, 12])],
+  ])
+
+  expect results.dryer_stopped_minutes > 0 and results.liters_rejected > 0
+}
+
+test "the distance driven is the length of the routes" {
+  // Farm 1 is 22 km from the plant, and farm 3 is 25 km on from it and 31 km from the plant.
+  expect season_with([[route(7, 0, [1])], [], [route(17, 0, [1, 3], odd_days)]]).km_driven
+    == 14 * 44 + 7 * 78
+}
+
+// Gives one tanker random routes.
+fn give_random_orders(edit district: District, edit rng: random.Rng) {
+  var routes = List<Route>()
+  for _ in 0..rng.between(0, 6) {
+    stops = rng.sample(district.farms.map(farm => farm.number), rng.between(1, 4))
+    days: Days? = match rng.below(4) {
+      0 => odd_days
+      1 => even_days
+      else => none
+    }
+
+    routes.push(route(rng.below(24), rng.below(60), stops, days))
+  }
+
+  district.leave_routes(rng.between(1, 3), routes)
+}
+
+test "any season passes the audit, however often it's looked at" (seed: Seed, orders_seed: Int) {
+  var unwatched = District(seed), rng = random.new(orders_seed)
+  while not unwatched.is_over() {
+    give_random_orders(edit unwatched, edit rng)
+    var watched = copy unwatched
+    target = min(unwatched.now + rng.between(0, 2 * day), season_end)
+    while watched.now < target {
+      watched.run_until(min(watched.now + rng.between(1, 300), target))
+    }
+
+    earlier = copy unwatched
+    unwatched.run_until(target)
+    expect unwatched == watched and unwatched.follows(earlier)
+  }
+
+  audit.check_season(unwatched)
 }
