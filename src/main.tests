@@ -205,6 +205,42 @@ test "when two requests start a season at once, only one succeeds" with scenario
   })
 }
 
+test "orders that arrive together all take effect" with scenarios {
+  with_server(() => {
+    ann = dispatcher("ann")
+    _ = simulate(only: [], () => tasks.map_index(4, i => {
+      if i < 2 { return ann.post("/district/skip", `{"hours":1}`) }
+      leave_routes(ann, i, `{"leaves":"07:00","farms":[1]}`)
+    }))
+
+    shown = ann.get("/district")
+    expect shown.text_at("now") == "day 1 02:00"
+    expect shown.int_at("tankers.1.routes.size") == 1 and shown.int_at("tankers.2.routes.size") == 1
+  })
+}
+
+fn skip_hours(client: TestClient, hours: Int) -> Reply {
+  body = json.object().put("hours", hours).finish()
+  client.with_header("idempotency-key", "skip-{hours}").post("/district/skip", body)
+}
+
+// This runs many times, with a crash, a power loss or a disk fault at each write and sync in turn.
+test "whatever fails, an acknowledged skip is kept and a retry doesn't skip twice" with scenarios {
+  with_server(() => {
+    ann = dispatcher("ann")
+    replies = simulate(() => tasks.map_index(2, i => skip_hours(ann, i + 1)))
+
+    // Skips of one and two hours each set their own bit in the hour.
+    hour = ann.get("/district").text_at("now")[6..8].to_int() else panic("not a time")
+    for i, reply in replies {
+      if reply.end is :status(200) { expect (hour & (i + 1)) != 0 }
+    }
+
+    for hours in [1, 2] { expect skip_hours(ann, hours).status() == 200 }
+    expect ann.get("/district").text_at("now") == "day 1 03:00"
+  })
+}
+
 // The next three tests find each route by themselves.
 fn set_up_customer(name: Str) -> Customer {
   (owner, spare) = (sign_up(name), log_in(name))

@@ -1,4 +1,5 @@
-// Tries the built server on real sockets and files. PROGRAM is its path, and URL its address.
+// Plays the largest season on the built server, with real sockets and files. PROGRAM is its path,
+// and URL its address.
 import exec
 import json { Json }
 import settings
@@ -7,7 +8,23 @@ import web
 
 data Login is Json { name: Text, password: Text }
 data Joined is Json { token: Text }
-data District is Json { seed: Int }
+data Route { leaves: Text, farms: List<Int>, days: List<Int> }
+data Routes is Json { routes: List<Route> }
+data Season { km_driven: Int }
+data Report is Json { is_over: Bool, season: Season }
+data Entry { what: Text }
+data LogPage is Json { entries: List<Entry> }
+
+// As many routes as a tanker may have, each to every farm on every day. The tanker never rests.
+fn largest_roster() -> Routes {
+  Routes {
+    routes: List.filled_by(112, index => Route {
+      leaves: "{(index / 5).zero_pad(2)}:{(index % 5 * 12).zero_pad(2)}",
+      farms: List.filled_by(16, stop => (index + stop) % 16 + 1),
+      days: List.filled_by(14, day => day + 1),
+    }),
+  }
+}
 
 // Starts the server, and waits until it says that it's ready.
 fn start() -> exec.Child {
@@ -25,11 +42,25 @@ fn main() {
   token = api.post_json<Joined>("/join", json.encode(login)).token
   api.auth = web.bearer_from_secret(copy token, url)
   _ = api.post("/district", :json(`{"seed":7}`))
+  for tanker in 1..=3 {
+    put = web.Request { method: "PUT", body: :json(json.encode(largest_roster())) }
+    _ = api.request("/district/tankers/{tanker}/routes", put)
+  }
 
-  // The district is really on the disk.
+  _ = api.post("/district/skip", :json(`{"hours":336}`))
+  report = api.get_json<Report>("/district/report")
+  if not report.is_over or report.season.km_driven == 0 { panic("the season wasn't played") }
+  if api.get_json<LogPage>("/district/log?limit=1000").entries.size != 1_000 {
+    panic("the log is short")
+  }
+
+  _ = api.get("/district")
+  _ = api.get("/district/map")
+
+  // The season is really on the disk.
   _ = exec.stop(server, :kill, 0s)
   server = start()
-  if api.get_json<District>("/district").seed != 7 { panic("the district is lost") }
+  if api.get_json<Report>("/district/report") != report { panic("the season is lost") }
 
   // On Windows, :term is a kill.
   stopped = exec.stop(server, :term, 10s)
