@@ -34,7 +34,8 @@ fn main() {
   host = settings.host("HOST") else "127.0.0.1"
   port = settings.port("PORT") else 8080
 
-  http_config = http.Config { max_body: 65_536 }
+  // An order can hold the store for about 15 ms, so no player may queue many of them at once.
+  http_config = http.Config { max_body: 65_536, calls_per_tenant: 16 }
 
   // Check the settings first, since opening the data may upgrade it, and that can't be undone.
   http_config.validate(host)
