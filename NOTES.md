@@ -19,3 +19,23 @@ SPEC.md doesn't settle these. Each has the answer that the program gives today.
 5. My season comes out the same however often I look, and nothing I do changes what has already
    happened.
 6. Nobody else can see or change my district.
+
+## Other rules
+- A season opens at 00:00 on day 1, with the milk of "day 0" in the farms' tanks. That milk and the
+  silo's count as milked. It ends at 00:00 on day 15, and orders are refused from then on. Milk
+  that's still in a tank then costs nothing.
+- The dryer's rate is the district's average yield over the season, rounded down to a liter a minute.
+- What's shown for a minute is the district as that minute begins, so a route left at 06:00 can
+  leave at 06:00. Within a minute the order is milking, arrivals and pickups, unloading, washing,
+  departures, and then the dryer.
+- A route that falls due while its tanker is busy is driven as soon as it's free, earliest first. It's
+  driven once, even if it falls due again meanwhile or is listed twice.
+- New routes don't change a trip that's under way. They cancel an overdue route unless they include it.
+- Milk that's exactly 48 hours old is still good. What a full tanker leaves behind keeps its age.
+- A load goes into the silo as its unloading begins. The whole queue waits behind a load that doesn't
+  fit. Tankers that join a queue in the same minute go in the order of their numbers.
+- A tanker that comes home empty doesn't queue, and that trip doesn't count toward its wash.
+- The dryer's stopped time includes both cleaning and waiting for milk.
+- A district's time passes while the server is down. If the machine's clock is set back, a district
+  goes back with it, but never to before its dispatcher's last order.
+- A dispatcher has one district at a time, and may have 16 requests open at once.

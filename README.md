@@ -1,4 +1,95 @@
 # The Milk Tanker Rounds
 
-A dispatch game, played over HTTP. You send milk tankers round an invented New Zealand district
-through the spring peak.
+A dispatch game, played over HTTP. You're the new dispatcher at a New Zealand milk powder plant,
+with three tankers, sixteen farms and the fourteen days of the spring peak. Leave routes, start the
+clock, and come back to see what it cost.
+
+## Running it
+
+    stet build
+    tmp/main
+
+It listens on http://127.0.0.1:8080, and keeps its data in data/. `HOST`, `PORT` and `DATA` change
+those, and `HOSTS` lists the public names that it answers to.
+
+## A first day
+This uses curl and jq.
+
+```sh
+url=http://127.0.0.1:8080
+token=$(curl -s $url/join --json '{"name": "ann", "password": "a long password"}' | jq -r .token)
+call() { path=$1; shift; curl -s -H "Authorization: Bearer $token" "$url$path" "$@"; }
+
+call /district --json '{"seed": 7}' | jq -c '.plant, .farms[]'
+call /district/map
+
+call /district/tankers/1/routes -X PUT --json '{"routes": [
+  {"leaves": "06:30", "farms": [11, 1]},
+  {"leaves": "10:00", "farms": [12], "days": [1, 3, 5, 7, 9, 11, 13]}
+]}' | jq -c '.tankers[0].routes[]'
+
+call /district/skip --json '{"hours": 24}' | jq .now
+call /district/log | jq -r '.entries[] | .at + "  " + .text'
+call /district/report | jq .season
+
+call /district/clock -X PUT --json '{"pace": 24}' | jq .pace
+```
+
+Two routes aren't nearly enough. In district 7, doing nothing costs $2.75 million, and calling at
+every farm daily, with the trips spread round the clock, costs about $100,000. It can be done for
+under $30,000.
+
+## The game
+- **Farms** milk at 06:00 and 16:00. Yields start at 90% of the peak, and are highest on days 7 to
+  9. Every tank holds a day's milk, but only some hold two, and what doesn't fit is spilled.
+- **Milk** is good for 48 hours, and a mix is as old as its oldest part. A farmer dumps a tank that's
+  too old at the next milking. Until then a driver will take it, and spoil the whole load.
+- **Tankers** hold 26,000 L, and drive a kilometer a minute on roads that run north-south and
+  east-west. Loading or unloading takes 10 minutes, plus one for each 1,000 L or part of that. A
+  full tanker leaves the rest behind, and goes home.
+- **The plant** unloads one tanker at a time, in the order they came, and only when the silo has
+  room for the whole load. Milk ages in that queue, and a load that passes 48 hours is refused.
+- **The wash** takes one tanker at a time, for 45 minutes, after every third load or a refused one.
+- **The dryer** draws the same amount every minute, from a silo that holds 16 hours' worth and starts
+  with 10. If it runs empty it's cleaned for 4 hours, and then restarts once it has 2 hours' milk.
+- **Your score** is the cost: $3 a kilometer, $1 a lost liter, and $3,000 an hour for a stopped dryer.
+
+## The API
+`POST /join` and `POST /login` take a `name` and a `password`, and return the `token` that the rest
+need. `POST /logout` ends a session, and `DELETE /me` deletes an account and its district. Ten
+minutes after logging in, that needs the `password` again.
+
+| Request | What it does |
+|-|-|
+| `POST /district` | Starts your season, with the clock stopped. Send `{}`, or a `seed` to get the same district as someone else |
+| `GET /district` | Shows the plant, the tankers and the farms. A tank's `good_until` is when its milk has to be unloaded by, and a farm's `loses_milk_at` is when it will spill or dump if nobody calls |
+| `GET /district/map` | Draws the farms, in plain text |
+| `PUT /district/tankers/N/routes` | Replaces the `routes` of tanker 1, 2 or 3, up to 112. Each has the time that it `leaves` and its `farms` in order, and is driven daily unless it lists its `days` |
+| `PUT /district/clock` | Sets the `pace`, in game minutes to a real minute, up to 1440. At 24 a day takes an hour, and 0 stops the clock |
+| `POST /district/skip` | Plays the next `hours` at once |
+| `GET /district/report` | Gives the distance, the milk, the dryer's stopped time and the cost, for the season and for each day |
+| `GET /district/log` | Lists what happened, oldest first. It takes `only_trouble=true`, a `limit`, and `from`, which is an earlier reply's `next` |
+| `DELETE /district` | Gives up the season, so that you can start another |
+
+A refusal has an `error` code and a `message`. A write that repeats an `Idempotency-Key` header gets
+its first reply again, so a skip is safe to retry.
+
+## What's proved
+- Every liter milked is in a farm's tank, a tanker or the silo, or was processed, spilled, dumped or
+  rejected. That holds after every minute, and of the season's figures in the report.
+- No tank, tanker or silo holds more than its capacity, or less than nothing.
+- Mixing milk gives it the age of its oldest part. The silo never takes a load that's over 48 hours
+  old. Every queued load that's older is refused whole, and no other is.
+- A farmer dumps only milk that's too old, and spills only from a full tank.
+- A dryer that empties the silo stops for a full 4 hours, and processes nothing in that time. It
+  restarts as soon as it's clean and has 2 hours' milk.
+- Only its owner can read or change a district. This trusts the server library's sign-in and store.
+
+The proofs about age and cleaning take the time that each step is given. That it's the right time,
+and that each milking is stamped with it, is only tested.
+
+Every save checks that a district's time hasn't gone back, and that its log has only grown.
+
+The rest is only tested: yields, driving, the order of the queues, washes, costs, the clock, crashes
+and simultaneous requests. Random seasons are audited against a separate model of the rules, and
+have to come out the same however often they're looked at.
