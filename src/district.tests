@@ -1,6 +1,7 @@
 import random
-import ./audit
 import ./calendar { TimeOfDay }
+import ./farms { FarmNumber }
+import ./model { Model }
 import ./report
 import ./roster { Days, Route, Stops }
 
@@ -41,10 +42,15 @@ fn route(hours: Int, minutes: Int, take farms: Stops, take days: Days? = none) -
 
 // Plays district 7 to the end, with a list of routes for each tanker.
 fn season_with(plan: [Routes]) -> report.Results {
-  var district = District(7)
-  for index, routes in plan { district.leave_routes(index + 1, routes) }
+  var district = District(7), model = Model(7)
+  for index, routes in plan {
+    district.leave_routes(index + 1, routes)
+    model.leave_routes(index + 1, routes)
+  }
+
   district.run_until(season_end)
-  audit.check_season(district)
+  model.run_until(season_end)
+  model.audit(district)
   report.of_district(district).season
 }
 
@@ -92,27 +98,51 @@ test "the distance driven is the length of the routes" {
     == 14 * 44 + 7 * 78
 }
 
-// Gives one tanker random routes.
-fn give_random_orders(edit district: District, edit rng: random.Rng) {
-  var routes = List<Route>()
+test "a tanker with a route overdue leaves in the minute that it's unloaded or washed" {
+  var district = District(7)
+  district.leave_routes(1, [
+    route(0, 0, [1]),
+    route(0, 1, [11]),
+    route(0, 2, [4]),
+    route(0, 3, [2]),
+  ])
+  district.run_until(10 * 60)
+  events = district.log.entries.map(entry => "{entry.at} {entry.event}")
+
+  // It takes 16 minutes to unload 5,060 L, and 15 to unload 4,400 L before the 45-minute wash.
+  expect events[2..4] == ["60 delivered(1, 5060)", "76 set_out(1, [11])"]
+  expect events[8..11] == ["265 delivered(1, 4400)", "325 washed(1)", "325 set_out(1, [2])"]
+}
+
+// Routes often share a time, and one may be listed twice or kept from the tanker's last orders.
+fn random_routes(last_orders: [Route], edit rng: random.Rng) -> Routes {
+  var routes = rng.sample(last_orders, rng.between(0, 2))
   for _ in 0..rng.between(0, 6) {
-    stops = rng.sample(district.farms.map(farm => farm.number), rng.between(1, 4))
+    stops = rng.sample(List.filled_by(16, index => FarmNumber(index + 1)), rng.between(1, 4))
     days: Days? = match rng.below(4) {
       0 => odd_days
       1 => even_days
       else => none
     }
 
-    routes.push(route(rng.below(24), rng.below(60), stops, days))
+    routes.push(match rng.below(6) {
+      0 => route(6, 0, stops, days)
+      1 => rng.choice(routes) else route(0, 0, stops, days)
+      else => route(rng.below(24), rng.below(60), stops, days)
+    })
   }
 
-  district.leave_routes(rng.between(1, 3), routes)
+  routes
 }
 
-test "any season passes the audit, however often it's looked at" (seed: Seed, orders_seed: Int) {
-  var unwatched = District(seed), rng = random.new(orders_seed)
+test "any season follows the model, however often it's looked at" (seed: Seed, orders_seed: Int) {
+  var unwatched = District(seed), model = Model(seed), rng = random.new(orders_seed)
   while not unwatched.is_over() {
-    give_random_orders(edit unwatched, edit rng)
+    tanker = rng.between(1, 3)
+    routes = random_routes(model.trucks[tanker - 1].routes, edit rng)
+    unwatched.leave_routes(tanker, routes)
+    model.leave_routes(tanker, routes)
+
     var watched = copy unwatched
     target = min(unwatched.now + rng.between(0, 2 * day), season_end)
     while watched.now < target {
@@ -121,8 +151,8 @@ test "any season passes the audit, however often it's looked at" (seed: Seed, or
 
     earlier = copy unwatched
     unwatched.run_until(target)
+    model.run_until(target)
     expect unwatched == watched and unwatched.follows(earlier)
+    model.audit(unwatched)
   }
-
-  audit.check_season(unwatched)
 }

@@ -1,0 +1,268 @@
+// A plain model of the rules in README.md and NOTES.md, which plays a season from the dispatcher's
+// orders alone. It takes only the invented farms from the game, and has its own copy of each
+// number. Where the game works out a time or an order, the model acts it out: a tank remembers
+// every milking that went into it, a tanker moves a kilometer at a time, and a queue is a list.
+import ./district { District }
+import ./farms { Farm }
+import ./logbook { Entry, Event, Totals }
+import ./roster { Route }
+
+pub data Vat { liters: Int = 0, milkings: List<Int> = [] }
+
+fn Vat.is_stale(self, now: Int) -> Bool { @milkings.any(milked => now - milked > 2_880) }
+
+pub type Job =
+  | parked
+  | driving_to(farm: Int)
+  | loading_at(farm: Int)
+  | driving_home
+  | in_bay_queue
+  | in_bay
+  | in_wash_queue
+  | in_wash
+
+pub data Truck {
+  number: Int,
+  routes: List<Route> = [],
+  due: List<Route> = [],
+  stops: List<Int> = [],
+  vat: Vat = Vat {},
+  at: (Int, Int) = (0, 0),
+  job: Job = :parked,
+  minutes_left: Int = 0,  // of loading, unloading or washing
+  dirty_loads: Int = 0,
+}
+
+pub data Model {
+  farms: List<Farm>,  // as they were invented, so their tanks are always empty
+  vats: List<Vat>,
+  trucks: List<Truck>,
+  draw: Int,
+  silo: Int,
+  now: Int = 0,
+  bay_queue: List<Int> = [],
+  wash_queue: List<Int> = [],
+  stopped_at: Int? = none,
+  totals: Totals,
+  midnights: List<Totals> = [],
+  entries: List<Entry> = [],
+}
+
+const percents = [88, 90, 92, 94, 96, 98, 99, 100, 100, 100, 99, 98, 96, 94, 92]
+
+pub fn Model.new(seed: Int) -> Model {
+  invented = farms.invent(seed)
+  season_liters = invented.sum(farm => {
+    percents[1..].sum(percent => farm.cows * 15 * percent / 100 + farm.cows * 10 * percent / 100)
+  })
+
+  draw = season_liters / 20_160
+  var model = Model {
+    farms: invented,
+    vats: List.filled(16, Vat {}),
+    trucks: [Truck { number: 1 }, Truck { number: 2 }, Truck { number: 3 }],
+    draw,
+    silo: draw * 600,
+    now: -1_440,
+    totals: Totals { milked: draw * 600 },
+  }
+
+  while model.now < 0 {
+    model.milk_cows()
+    model.now += 1
+  }
+
+  model
+}
+
+pub fn Model.leave_routes(edit self, tanker: Int, routes: [Route]) {
+  edit truck = @trucks[tanker - 1]
+  truck.routes = routes
+  truck.due = truck.due.filter(route => routes.has(route))
+}
+
+pub fn Model.run_until(edit self, target: Int) {
+  while @now < min(target, 20_160) {
+    @milk_cows()
+    for index in 0..3 { @arrive(index) }
+    @work_bay()
+    @work_wash()
+    for index in 0..3 {
+      @depart(index)
+      @spend_minute(index)
+    }
+
+    @dry()
+    @now += 1
+    if @now % 1_440 == 0 { @midnights.push(@totals) }
+  }
+}
+
+fn Model.note(edit self, take event: Event) { @entries.push(Entry { at: @now, event }) }
+
+fn Model.milk_cows(edit self) {
+  per_cow = match @now.floor_mod(1_440) {
+    360 => 15
+    960 => 10
+    else => return
+  }
+
+  for index in 0..16 {
+    if @vats[index].is_stale(@now) {
+      @totals.dumped += @vats[index].liters
+      @note(:dumped(index + 1, @vats[index].liters))
+      @vats[index] = Vat {}
+    }
+
+    fresh = @farms[index].cows * per_cow * percents[(@now + 1_440) / 1_440] / 100
+    kept = min(fresh, @farms[index].tank.capacity - @vats[index].liters)
+    @totals.milked += fresh
+    @totals.spilled += fresh - kept
+    @vats[index].liters += kept
+    if kept > 0 { @vats[index].milkings.push(@now) }
+    if kept < fresh { @note(:spilled(index + 1, fresh - kept)) }
+  }
+}
+
+fn Model.place_of(self, farm: Int) -> (Int, Int) {
+  (@farms[farm - 1].place.east, @farms[farm - 1].place.north)
+}
+
+fn pumping_minutes(liters: Int) -> Int { 10 + (liters + 999) / 1_000 }
+
+fn Model.arrive(edit self, index: Int) {
+  match @trucks[index].job {
+    :driving_to(farm) if @trucks[index].at == @place_of(farm) => {
+      edit truck = @trucks[index]
+      edit vat = @vats[farm - 1]
+      liters = min(vat.liters, 26_000 - truck.vat.liters)
+      left_behind = vat.liters - liters
+      truck.vat.liters += liters
+      truck.vat.milkings.extend(vat.milkings)
+      vat = if left_behind == 0 { Vat {} } else { Vat { ..vat, liters: left_behind } }
+      (truck.job, truck.minutes_left) = (:loading_at(farm), pumping_minutes(liters))
+      @note(:collected(index + 1, farm, liters, left_behind))
+    }
+    :loading_at(_) if @trucks[index].minutes_left == 0 => {
+      if @trucks[index].vat.liters == 26_000 and not @trucks[index].stops.is_empty() {
+        @note(:turned_back(index + 1, @trucks[index].stops))
+        @trucks[index].stops = []
+      }
+
+      edit truck = @trucks[index]
+      truck.job = if truck.stops.is_empty() {
+        :driving_home
+      } else {
+        :driving_to(truck.stops.remove(0))
+      }
+    }
+    :driving_home if @trucks[index].at == (0, 0) => {
+      has_milk = @trucks[index].vat.liters > 0
+      @trucks[index].job = if has_milk { :in_bay_queue } else { :parked }
+      if has_milk { @bay_queue.push(index) }
+    }
+    else => {}
+  }
+}
+
+fn Model.work_bay(edit self) {
+  for index in 0..3 {
+    edit truck = @trucks[index]
+    if truck.job is :in_bay and truck.minutes_left == 0 { truck.job = :parked }
+    if truck.job is :in_bay_queue and truck.vat.is_stale(@now) {
+      @bay_queue.retain(queued => queued != index)
+      @totals.rejected += truck.vat.liters
+      @entries.push(Entry { at: @now, event: :rejected(index + 1, truck.vat.liters) })
+      (truck.job, truck.vat, truck.dirty_loads) = (:parked, Vat {}, 3)
+    }
+
+    if truck.job is :parked and truck.dirty_loads == 3 {
+      truck.job = :in_wash_queue
+      @wash_queue.push(index)
+    }
+  }
+
+  if @bay_queue.is_empty() or @trucks.any(truck => truck.job is :in_bay) { return }
+  liters = @trucks[@bay_queue[0]].vat.liters
+  if @silo + liters > @draw * 960 { return }
+  @silo += liters
+  edit first = @trucks[@bay_queue.remove(0)]
+  (first.job, first.minutes_left, first.vat) = (:in_bay, pumping_minutes(liters), Vat {})
+  first.dirty_loads += 1
+  @note(:delivered(first.number, liters))
+}
+
+fn Model.work_wash(edit self) {
+  if @trucks.find_where(truck => truck.job is :in_wash) is some(index) {
+    if @trucks[index].minutes_left > 0 { return }
+    (@trucks[index].job, @trucks[index].dirty_loads) = (:parked, 0)
+    @note(:washed(index + 1))
+  }
+
+  if @wash_queue.is_empty() { return }
+  edit first = @trucks[@wash_queue.remove(0)]
+  (first.job, first.minutes_left) = (:in_wash, 45)
+}
+
+fn Model.depart(edit self, index: Int) {
+  edit truck = @trucks[index]
+  for route in truck.routes {
+    if route.leaves.minutes != @now % 1_440 or truck.due.has(route) { continue }
+    if route.days is some(days) and not days.has(@now / 1_440 + 1) { continue }
+    truck.due.push(route)
+  }
+
+  if truck.job is not :parked or truck.due.is_empty() { return }
+  stops: List<Int> = truck.due.remove(0).farms
+  (truck.job, truck.stops) = (:driving_to(stops[0]), stops[1..])
+  @note(:set_out(index + 1, stops))
+}
+
+fn Model.spend_minute(edit self, index: Int) {
+  goal = match @trucks[index].job {
+    :driving_to(farm) => @place_of(farm)
+    :driving_home => (0, 0)
+    :loading_at(_) | :in_bay | :in_wash => {
+      @trucks[index].minutes_left -= 1
+      return
+    }
+    :parked | :in_bay_queue | :in_wash_queue => return
+  }
+
+  edit at = @trucks[index].at
+  if at.0 != goal.0 { at.0 += (goal.0 - at.0).sign() } else { at.1 += (goal.1 - at.1).sign() }
+  @totals.km += 1
+}
+
+fn Model.dry(edit self) {
+  if @stopped_at is some(stopped) {
+    if @now - stopped < 240 or @silo < 120 * @draw {
+      @totals.dryer_stopped_minutes += 1
+      return
+    }
+
+    @stopped_at = none
+    @note(:dryer_restarted)
+  }
+
+  @totals.processed += min(@draw, @silo)
+  @silo = max(@silo - @draw, 0)
+  if @silo == 0 {
+    @stopped_at = @now + 1
+    @entries.push(Entry { at: @now + 1, event: :dryer_ran_empty })
+  }
+}
+
+// Expects the game to have the same history as the model, and the same milk in each tank.
+pub fn Model.audit(self, played: District) {
+  for index in 0..max(@entries.size, played.log.entries.size) {
+    expect played.log.entries.get(index) == @entries.get(index)
+  }
+
+  expect played.now == @now and played.plant.silo == @silo
+  expect played.log.totals == @totals and played.log.midnight_totals == @midnights
+  expect played.farms.map(farm => (farm.tank.liters, farm.tank.oldest))
+    == @vats.map(vat => (vat.liters, vat.milkings.min()))
+  expect played.tankers.map(tanker => (tanker.load.liters, tanker.load.oldest))
+    == @trucks.map(truck => (truck.vat.liters, truck.vat.milkings.min()))
+}
