@@ -1,6 +1,5 @@
 import random
 import ./calendar { TimeOfDay }
-import ./farms { FarmNumber }
 import ./model { Model }
 import ./report
 import ./roster { Days, Route, Stops }
@@ -114,32 +113,10 @@ test "a tanker with a route overdue leaves in the minute that it's unloaded or w
   expect events[8..11] == ["265 delivered(1, 4400)", "325 washed(1)", "325 set_out(1, [2])"]
 }
 
-// Routes often share a time, and one may be listed twice or kept from the tanker's last orders.
-fn random_routes(last_orders: [Route], edit rng: random.Rng) -> Routes {
-  var routes = rng.sample(last_orders, rng.between(0, 2))
-  for _ in 0..rng.between(0, 6) {
-    stops = rng.sample(List.filled_by(16, index => FarmNumber(index + 1)), rng.between(1, 4))
-    days: Days? = match rng.below(4) {
-      0 => odd_days
-      1 => even_days
-      else => none
-    }
-
-    routes.push(match rng.below(6) {
-      0 => route(6, 0, stops, days)
-      1 => rng.choice(routes) else route(0, 0, stops, days)
-      else => route(rng.below(24), rng.below(60), stops, days)
-    })
-  }
-
-  routes
-}
-
 test "any season follows the model, however often it's looked at" (seed: Seed, orders_seed: Int) {
   var unwatched = District(seed), model = Model(seed), rng = random.new(orders_seed)
   while not unwatched.is_over() {
-    tanker = rng.between(1, 3)
-    routes = random_routes(model.trucks[tanker - 1].routes, edit rng)
+    (tanker, routes) = model.random_orders(edit rng)
     unwatched.leave_routes(tanker, routes)
     model.leave_routes(tanker, routes)
 

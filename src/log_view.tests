@@ -19,6 +19,26 @@ test "a trip reads as it happened" {
   ]
 }
 
+test "each kind of event has its own sentence, which names the right farm and tanker" {
+  events: List<Event> = [
+    :spilled(2, 1_500),
+    :dumped(16, 9_000),
+    :rejected(3, 12_345),
+    :washed(2),
+    :dryer_ran_empty,
+    :dryer_restarted,
+  ]
+
+  expect events.map(event => describe(event, farms.invent(7)).1) == [
+    "The tank at Braeburn (2) overflowed by 1,500 L.",
+    "Pukeko Run (16) dumped 9,000 L that had got too old.",
+    "Tanker 3's load of 12,345 L was too old, and was refused.",
+    "Tanker 2 came out of the wash.",
+    "The dryer ran empty, and its cleaning began.",
+    "The dryer restarted.",
+  ]
+}
+
 test "the log can be cut down to what went wrong" {
   expect page(played_until(950), 0, 100, true).entries.map(entry => entry.what)
     == ["collected", "turned_back", "dryer_ran_empty"]

@@ -2,10 +2,12 @@
 // orders alone. It takes only the invented farms from the game, and has its own copy of each
 // number. Where the game works out a time or an order, the model acts it out: a tank remembers
 // every milking that went into it, a tanker moves a kilometer at a time, and a queue is a list.
+import random
+import ./calendar { TimeOfDay }
 import ./district { District }
-import ./farms { Farm }
+import ./farms { Farm, FarmNumber }
 import ./logbook { Entry, Event, Totals }
-import ./roster { Route }
+import ./roster { Days, Route, Routes }
 
 pub data Vat { liters: Int = 0, milkings: List<Int> = [] }
 
@@ -30,10 +32,12 @@ pub data Truck {
   at: (Int, Int) = (0, 0),
   job: Job = :parked,
   minutes_left: Int = 0,  // of loading, unloading or washing
+  queued_at: Int = 0,
   dirty_loads: Int = 0,
 }
 
 pub data Model {
+  seed: Int,
   farms: List<Farm>,  // as they were invented, so their tanks are always empty
   vats: List<Vat>,
   trucks: List<Truck>,
@@ -58,6 +62,7 @@ pub fn Model.new(seed: Int) -> Model {
 
   draw = season_liters / 20_160
   var model = Model {
+    seed,
     farms: invented,
     vats: List.filled(16, Vat {}),
     trucks: [Truck { number: 1 }, Truck { number: 2 }, Truck { number: 3 }],
@@ -124,7 +129,7 @@ fn Model.milk_cows(edit self) {
   }
 }
 
-fn Model.place_of(self, farm: Int) -> (Int, Int) {
+pub fn Model.place_of(self, farm: Int) -> (Int, Int) {
   (@farms[farm - 1].place.east, @farms[farm - 1].place.north)
 }
 
@@ -157,9 +162,9 @@ fn Model.arrive(edit self, index: Int) {
       }
     }
     :driving_home if @trucks[index].at == (0, 0) => {
-      has_milk = @trucks[index].vat.liters > 0
-      @trucks[index].job = if has_milk { :in_bay_queue } else { :parked }
-      if has_milk { @bay_queue.push(index) }
+      edit truck = @trucks[index]
+      (truck.job, truck.queued_at) = (:in_bay_queue, @now)
+      if truck.vat.liters > 0 { @bay_queue.push(index) } else { truck.job = :parked }
     }
     else => {}
   }
@@ -177,7 +182,7 @@ fn Model.work_bay(edit self) {
     }
 
     if truck.job is :parked and truck.dirty_loads == 3 {
-      truck.job = :in_wash_queue
+      (truck.job, truck.queued_at) = (:in_wash_queue, @now)
       @wash_queue.push(index)
     }
   }
@@ -251,6 +256,54 @@ fn Model.dry(edit self) {
     @stopped_at = @now + 1
     @entries.push(Entry { at: @now + 1, event: :dryer_ran_empty })
   }
+}
+
+// When each farm would first spill or dump milk, if no tanker called again.
+pub fn Model.first_losses(self) -> List<Int?> {
+  var uncollected = Model { ..self, entries: [] }
+  while uncollected.now < 20_160 {
+    uncollected.milk_cows()
+    uncollected.now += 1
+  }
+
+  List.filled_by(16, index => {
+    loss = uncollected.entries.first_where(entry => {
+      entry.event is :spilled(farm, _) | :dumped(farm, _) and farm == index + 1
+    })
+
+    loss?.at
+  })
+}
+
+// When the dryer would stop, if no more milk came.
+pub fn Model.silo_runs_out(self) -> Int {
+  var unfed = Model { ..self, entries: [] }
+  loop {
+    if unfed.stopped_at is some(stopped) { return stopped }
+    unfed.dry()
+    unfed.now += 1
+  }
+}
+
+// A tanker, and new routes for it. They often share a time, and one may be listed twice or kept
+// from the tanker's last orders.
+pub fn Model.random_orders(self, edit rng: random.Rng) -> (Int, Routes) {
+  tanker = rng.between(1, 3)
+  var routes = rng.sample(@trucks[tanker - 1].routes, rng.between(0, 2))
+  for _ in 0..rng.between(0, 6) {
+    minutes = if rng.below(6) == 0 { 360 } else { rng.below(1_440) }
+    stops = rng.sample(List.filled_by(16, index => FarmNumber(index + 1)), rng.between(1, 4))
+    days: Days? = match rng.below(4) {
+      0 => [1, 3, 5, 7, 9, 11, 13]
+      1 => [2, 4, 6, 8, 10, 12, 14]
+      else => none
+    }
+
+    routes.push(Route { leaves: TimeOfDay { minutes }, farms: stops, days })
+    if rng.below(6) == 0 and rng.choice(routes) is some(repeated) { routes.push(repeated) }
+  }
+
+  (tanker, routes)
 }
 
 // Expects the game to have the same history as the model, and the same milk in each tank.
