@@ -1,10 +1,18 @@
 // These tests run the real server on a simulated network, disk and clock.
-import json
+import json { Json }
+import random
 import tasks
 import server/access_test { Customer }
 import server/request_search
-import server/scenarios { Reply, TestClient, anonymous, as_user, day, kill, start, wait }
+import server/scenarios {
+  Reply, TestClient, anonymous, as_user, day, kill, power_loss, start, wait,
+}
 import server/two_worlds
+import ./district { Seed }
+import ./model { Model }
+import ./model_views
+import ./roster { Route }
+import ./log_view
 
 fn with_server(scenario: fn()) { scenarios.run(main, scenario) }
 
@@ -193,6 +201,82 @@ test "a dispatcher comes back to distance driven, milk rejected and the dryer's 
     expect trouble.text_at("entries.0.what") == "dryer_ran_empty"
     expect trouble.contains("Tanker 1's load of 9,000 L was too old, and was refused.")
     expect ann.get("/district/log?limit=0").status() == 400
+  })
+}
+
+type Step = new_routes | skip | new_pace | go_away | lose_power
+type Steps = List<Step> where it.size <= 12
+
+data SentRoute is Json { leaves: Text, farms: List<Int>, days: List<Int>? }
+
+fn send_routes(client: TestClient, tanker: Int, routes: [Route]) -> Reply {
+  sent = routes.map(route => json.encode(SentRoute {
+    leaves: "{route.leaves}",
+    farms: route.farms,
+    days: route.days.map(days => days.map(each => Int(each))),
+  }))
+
+  leave_routes(client, tanker, sent.join(","))
+}
+
+// Reads the whole log, a page at a time.
+fn read_log(client: TestClient, only_trouble: Bool) -> List<(Text, Text)> {
+  var entries = List<(Text, Text)>(), from = 0
+  loop {
+    reply = client.get("/district/log?from={from}&limit=150&only_trouble={only_trouble}")
+    page = json.decode<log_view.LogPage>(reply.body)
+    expect page.entries.size == 150 or (page.entries.size < 150 and not page.has_more)
+    entries.extend(page.entries.map(entry => (entry.at, entry.what)))
+    if not page.has_more { return entries }
+    from = page.next
+  }
+}
+
+test "the server shows what the model has" (seed: Seed, steps: Steps, orders_seed: Int)
+    with scenarios {
+  with_server(() => {
+    ann = sign_up("ann")
+    expect ann.post("/district", json.object().put("seed", seed).finish()).status() == 201
+    var model = Model(seed), pace = 0, rng = random.new(orders_seed)
+    for step in [Step.new_routes, :new_pace] + steps {
+      status = if model.now == 20_160 { 409 } else { 200 }
+      match step {
+        :new_routes => {
+          (tanker, routes) = model.random_orders(edit rng)
+          expect send_routes(ann, tanker, routes).status() == status
+          if status == 200 { model.leave_routes(tanker, routes) }
+        }
+        :skip => {
+          hours = rng.between(1, 100)
+          body = json.object().put("hours", hours).finish()
+          expect ann.post("/district/skip", body).status() == status
+          model.run_until(model.now + hours * 60)
+        }
+        :new_pace => {
+          // At these paces, the time that the requests take doesn't add up to a game minute.
+          chosen = rng.between(0, 6)
+          body = json.object().put("pace", chosen).finish()
+          expect ann.put("/district/clock", body).status() == status
+          if status == 200 { pace = chosen }
+        }
+        :go_away => {
+          minutes = rng.between(1, 600)
+          wait(1m * minutes)
+          model.run_until(model.now + minutes * pace)
+        }
+        :lose_power => {
+          power_loss()
+          start([])
+        }
+      }
+
+      expect ann.get("/district").body == json.encode(model_views.district(model, pace))
+      expect ann.get("/district/report").body == json.encode(model_views.report(model))
+    }
+
+    for only_trouble in [false, true] {
+      expect read_log(ann, only_trouble) == model_views.log(model, only_trouble)
+    }
   })
 }
 
