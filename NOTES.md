@@ -38,4 +38,6 @@ SPEC.md doesn't settle these. Each has the answer that the program gives today.
 - The dryer's stopped time includes both cleaning and waiting for milk.
 - A district's time passes while the server is down. If the machine's clock is set back, a district
   goes back with it, but never to before its dispatcher's last order.
+- A look or an order waits for any order of that dispatcher's that's still being saved, so that nothing
+  is shown and then undone. One that has waited 20 seconds gets 503 `busy`, and changes nothing.
 - A dispatcher has one district at a time, and may have 16 requests open at once.

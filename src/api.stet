@@ -3,6 +3,7 @@ import error
 import json { Json }
 import server/http { Created, Reply, Request, Response, SignedIn }
 import server/private_rows { Private }
+import server/slots
 import server/verbs { Verbs }
 import ./access
 import ./calendar
@@ -42,9 +43,17 @@ fn start_season(caller: SignedIn<Text>, request: Request, new: NewSeason) -> Res
   })
 }
 
+// An order takes effect from the time that it began, but reads don't see it until it's saved. One
+// that played past that time meanwhile would show things that the order then undid. So a
+// dispatcher's orders take turns with their reads of the clock.
+fn in_turn<R, E>(caller: SignedIn<Text>, work: fn() -> R fails E) -> R {
+  slots.run_when_free("district {caller.id}", () => 1, 20s, work)
+    else fail error.unavailable(code: "busy")
+}
+
 // Reads the caller's game as it stands now.
 fn look<R: Copy + Owned>(caller: SignedIn<Text>, request: Request, view: pure fn(Game) -> R) -> R {
-  now = Clock.now()
+  now = in_turn(caller, () => Clock.now())
   database.read(request, state => view(access.own_game(state, access.viewer_for(caller), now)))
 }
 
@@ -81,7 +90,7 @@ fn give_up_season(caller: SignedIn<Text>, request: Request) -> Response {
 
 // Every order that a dispatcher gives goes through here, and is answered with the district.
 fn give_order(caller: SignedIn<Text>, request: Request, order: fn(edit Game, Moment)) -> Response {
-  database.write(request, caller, (state, tx) => {
+  in_turn(caller, () => database.write(request, caller, (state, tx) => {
     var game = access.own_game(state, access.writer_for(tx), tx.now)
     if game.district.is_over() {
       fail error.conflict("the season is over", code: "season_over")
@@ -90,7 +99,7 @@ fn give_order(caller: SignedIn<Text>, request: Request, order: fn(edit Game, Mom
     order(edit game, tx.now)
     state.games.put(tx.user_id, Private(tx.user_id, game))
     http.json_of(200, views.of_district(game))
-  })
+  }))
 }
 
 data NewRoutes is Json { routes: Routes }

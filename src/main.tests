@@ -5,7 +5,7 @@ import tasks
 import server/access_test { Customer }
 import server/request_search
 import server/scenarios {
-  Reply, TestClient, anonymous, as_user, day, kill, power_loss, start, wait,
+  Reply, TestClient, anonymous, as_user, day, kill, power_loss, set_disk_fault, start, wait,
 }
 import server/two_worlds
 import ./district { Seed }
@@ -300,6 +300,26 @@ test "orders that arrive together all take effect" with scenarios {
     shown = ann.get("/district")
     expect shown.text_at("now") == "day 1 02:00"
     expect shown.int_at("tankers.1.routes.size") == 1 and shown.int_at("tankers.2.routes.size") == 1
+  })
+}
+
+test "what a dispatcher has been shown isn't undone by an order that was still being saved"
+    with scenarios {
+  with_server(() => {
+    ann = dispatcher("ann")
+    _ = leave_routes(ann, 1, `{"leaves":"00:10","farms":[1]}`)
+    _ = ann.put("/district/clock", `{"pace":1440}`)
+
+    // The route is taken away at 00:00, but that isn't on the disk until after it would have left.
+    set_disk_fault(:slow(1s))
+    replies = tasks.map_index(5, i => {
+      if i == 0 { return leave_routes(ann, 1, "") }
+      wait(500ms)
+      ann.get("/district/log")
+    })
+
+    expect replies[0].text_at("now") == "day 1 00:00"
+    for reply in replies[1..] { expect reply.json_at("entries") == "[]" }
   })
 }
 
