@@ -1,4 +1,5 @@
 // These tests run the real server on a simulated network, disk and clock.
+import concurrency_check
 import json { Json }
 import random
 import tasks
@@ -8,6 +9,7 @@ import server/scenarios {
   Reply, TestClient, anonymous, as_user, day, kill, power_loss, set_disk_fault, start, wait,
 }
 import server/two_worlds
+import ./calendar { TimeOfDay }
 import ./district { Seed }
 import ./model { Model }
 import ./model_views
@@ -300,6 +302,78 @@ test "orders that arrive together all take effect" with scenarios {
     shown = ann.get("/district")
     expect shown.text_at("now") == "day 1 02:00"
     expect shown.int_at("tankers.1.routes.size") == 1 and shown.int_at("tankers.2.routes.size") == 1
+  })
+}
+
+type Move =
+  | look
+  | skip_an_hour
+  | send_tanker_1
+  | send_tanker_2
+  | recall_tanker_1
+  | give_up
+  | restart
+
+const to_farm_1 = Route { leaves: TimeOfDay { minutes: 30 }, farms: [1] }
+
+// Returns the reply's status, and the district if it has one.
+fn make_move(client: TestClient, move: Move) -> (Int, Text) {
+  reply = match move {
+    :look => client.get("/district")
+    :skip_an_hour => client.post("/district/skip", `{"hours":1}`)
+    :send_tanker_1 => send_routes(client, 1, [to_farm_1])
+    :send_tanker_2 => send_routes(client, 2, [to_farm_1])
+    :recall_tanker_1 => send_routes(client, 1, [])
+    :give_up => client.delete("/district")
+    :restart => client.post("/district", `{"seed":7}`)
+  }
+
+  (reply.status(), if reply.status() < 300 { reply.body } else { "" })
+}
+
+fn model_move(edit season: Model?, move: Move) -> (Int, Text) {
+  if move is :restart {
+    if season is not none { return (409, "") }
+    season = Model(7)
+  }
+
+  edit model = season else return (404, "")
+  match move {
+    :look | :restart => {}
+    :skip_an_hour => model.run_until(model.now + 60)
+    :send_tanker_1 => model.leave_routes(1, [to_farm_1])
+    :send_tanker_2 => model.leave_routes(2, [to_farm_1])
+    :recall_tanker_1 => model.leave_routes(1, [])
+    :give_up => {
+      season = none
+      return (204, "")
+    }
+  }
+
+  (if move is :restart { 201 } else { 200 }, json.encode(model_views.district(model, 0)))
+}
+
+// Each run has other moves, and its tasks go in another order.
+test "simultaneous requests are answered as if they had come one at a time" (
+  callers: [(Move, Move); 3],
+) with scenarios {
+  with_server(() => {
+    ann = dispatcher("ann")
+    timing = concurrency_check.Timing { gaps: [0s, 0s, 1ms] }
+    var calls = tasks.map_index(3, i => [callers[i].0, callers[i].1].map(move => {
+      concurrency_check.call(move, timing, sent => make_move(ann, sent))
+    }))
+
+    calls.push([concurrency_check.call(Move.look, timing, sent => make_move(ann, sent))])
+    merged = concurrency_check.merge(calls)
+    expect merged.all(call => call.result is not none)
+
+    opening: Model? = Model(7)
+    unexplained = concurrency_check.find_violation(opening, merged, (season, call) => {
+      model_move(edit season, call.request) == call.result
+    })
+
+    expect unexplained is none
   })
 }
 
