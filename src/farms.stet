@@ -55,10 +55,13 @@ fn Farm.milk(edit self, milking: Milking, now: Minute, edit log: Logbook) {
 // The first milking that will spill or dump milk here if no tanker calls, or none if the season
 // ends first.
 pub fn Farm.first_loss(self, now: Minute) -> Minute? {
-  var uncollected: List<Farm> = [self], log = Logbook()
-  for minute in now..calendar.season_end {
-    milk_if_due(edit uncollected, minute, edit log)
-    if not log.entries.is_empty() { return minute }
+  var uncollected = copy self, log = Logbook()
+  for day in calendar.day_of(now)..=calendar.season_days {
+    for milking in Milking.all {
+      minute = (day - 1) * calendar.day + milking.time
+      if minute >= now { uncollected.milk(milking, minute, edit log) }
+      if not log.entries.is_empty() { return minute }
+    }
   }
 
   none
