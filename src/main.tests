@@ -6,7 +6,8 @@ import tasks
 import server/access_test { Customer }
 import server/request_search
 import server/scenarios {
-  Reply, TestClient, anonymous, as_user, day, kill, power_loss, set_disk_fault, start, wait,
+  Reply, TestClient, anonymous, as_user, day, kill, power_loss, send_unlogged, set_disk_fault,
+  start, wait,
 }
 import server/two_worlds
 import ./calendar { TimeOfDay }
@@ -437,18 +438,57 @@ test "no sequence of requests breaks a rule" (seed: request_search.Seed) with sc
   request_search.run(with_server, seed, set_up_customer)
 }
 
-// Logging in is left out. There Bo tries Ann's real password among many overlapping guesses, and is
-// sent a random token that depends on the order in which they finish.
+// The outsiders try each word of the scene in each input, so this keeps the password from them.
+// Whoever has that is no outsider, and is sent a random token that two worlds needn't share.
+fn join_unseen(name: Str) -> TestClient {
+  body = json.object().put("name", name).put("password", "{name} password").finish()
+  as_user(name).with_login(send_unlogged(anonymous().new_request("POST", "/join", body)))
+}
+
+// Sends each kind of request that an outsider needs several inputs for.
+fn pry(outsider: TestClient) {
+  _ = leave_routes(outsider, 1, "")
+  for path in ["/join", "/login"] {
+    _ = outsider.post(path, `{"name":"ann","password":"a wrong guess"}`)
+  }
+}
+
 test "nobody else can tell that Ann has a district" with scenarios {
-  two_worlds.run(with_server, except: ["POST /login"], worlds => {
-    (ann, bo) = (sign_up("ann"), sign_up("bo"))
+  two_worlds.run(with_server, worlds => {
+    (ann, bo) = (join_unseen("ann"), join_unseen("bo"))
     _ = worlds.secretly(
       owner: ann,
       outsiders: [bo, anonymous()],
       () => ann.post("/district", `{"seed":7}`),
     )
 
-    for outsider in [bo, anonymous()] { _ = leave_routes(outsider, 1, "") }
+    for outsider in [bo, anonymous()] { pry(outsider) }
+  })
+}
+
+test "a dispatcher with the same seed can't tell what Ann has ordered" with scenarios {
+  two_worlds.run(with_server, worlds => {
+    (ann, bo) = (join_unseen("ann"), join_unseen("bo"))
+    for client in [ann, bo] {
+      expect client.post("/district", `{"seed":7}`).status() == 201
+    }
+
+    _ = worlds.secretly_either(
+      owner: ann,
+      outsiders: [bo],
+      () => leave_routes(ann, 1, `{"leaves":"00:30","farms":[1,2]}`),
+      () => ann.post("/district/skip", `{"hours":30}`),
+    )
+
+    pry(bo)
+  })
+}
+
+test "a district doesn't pass to the next member who takes its owner's name" with scenarios {
+  with_server(() => {
+    ann = dispatcher("ann")
+    expect ann.delete("/me").status() == 204 and ann.get("/district").status() == 401
+    expect sign_up("ann").get("/district").status() == 404
   })
 }
 
