@@ -13,6 +13,7 @@ import server/saved_state
 import ./access
 import ./accounts
 import ./api
+import ./privacy
 import ./state { database }
 
 // A saved district can only be read for its owner. That takes this claim and those in access.stet.
