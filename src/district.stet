@@ -45,11 +45,15 @@ pub fn District.new(seed: Seed) -> District {
 
 pub fn District.is_over(self) -> Bool { @now == season_end }
 
-// Whether this could be `earlier` played on: it's no further back, and its log has only grown.
+// Whether this could be `earlier` played on. It's no further back, its log has only grown, and that
+// only as time passed, with one day closed for each midnight.
 pub fn District.follows(self, earlier: District) -> Bool {
   @seed == earlier.seed
     and @now >= earlier.now
-    and @log.entries.first_items(earlier.log.entries.size) == earlier.log.entries[..]
+    and @log.continues(earlier.log, earlier.now)
+    and (@now > earlier.now or @log == earlier.log)
+    and @log.midnight_totals.size - earlier.log.midnight_totals.size
+      == @now / day - earlier.now / day
 }
 
 // A trip that's under way is finished as it was planned.

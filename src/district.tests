@@ -32,6 +32,22 @@ test "a district doesn't follow one in which other things happened" {
   expect busy.follows(District(7)) and not busy.follows(idle)
 }
 
+test "a district doesn't follow one whose totals or days it has changed" {
+  var earlier = District(7)
+  earlier.run_until(day + 600)
+  var later = copy earlier
+  later.run_until(each(day + 600, day + 700))
+  expect later.follows(earlier)
+
+  if later.now == earlier.now and each(false, true) {
+    later.log.count_km()
+  } else {
+    later.log.close_day()
+  }
+
+  expect not later.follows(earlier)
+}
+
 const odd_days: Days = [1, 3, 5, 7, 9, 11, 13]
 const even_days: Days = [2, 4, 6, 8, 10, 12, 14]
 

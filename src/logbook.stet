@@ -16,6 +16,16 @@ pub data Totals {
 // The milk that has to be in some tank, since it's recorded nowhere else.
 pub spec fn Totals.still_held(self) -> Int { @milked - @processed - @spilled - @dumped - @rejected }
 
+fn Totals.are_at_least(self, earlier: Totals) -> Bool {
+  @milked >= earlier.milked
+    and @processed >= earlier.processed
+    and @spilled >= earlier.spilled
+    and @dumped >= earlier.dumped
+    and @rejected >= earlier.rejected
+    and @km >= earlier.km
+    and @dryer_stopped_minutes >= earlier.dryer_stopped_minutes
+}
+
 // Farms and tankers are known by their numbers.
 pub type Event =
   | spilled(farm: Int, liters: Int)
@@ -41,6 +51,19 @@ pub Logbook is store.Row
 pub Logbook is Equal
 
 pub fn Logbook.new() -> Logbook { Logbook {} }
+
+// Whether this is `earlier`, written on from the minute `since`. Its entries and closed days are as
+// they were, no total has fallen, and nothing has been added for an earlier time.
+pub fn Logbook.continues(self, earlier: Logbook, since: Minute) -> Bool {
+  (entry_count, day_count) = (earlier.entries.size, earlier.midnight_totals.size)
+  @entries.first_items(entry_count) == earlier.entries[..]
+    and @entries[entry_count..].all(entry => entry.at >= since)
+    and @midnight_totals.first_items(day_count) == earlier.midnight_totals[..]
+    and @midnight_totals[day_count..].all(
+      closing => closing.are_at_least(earlier.totals) and @totals.are_at_least(closing)
+    )
+    and @totals.are_at_least(earlier.totals)
+}
 
 // This is the only way to count milk as lost, so every loss has an entry.
 pub fn Logbook.record(edit self, at: Minute, take event: Event) {
