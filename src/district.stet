@@ -28,6 +28,8 @@ pub type District {
       + @log.totals.dumped
       + @log.totals.rejected
   claim 0 <= @now <= season_end
+  // Nothing changes what has already happened.
+  claim every method { @follows(old self) }
 
 pub District is store.Row
 pub District is Equal

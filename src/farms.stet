@@ -39,6 +39,7 @@ pub fn Farm.season_liters(self) -> Int {
 // A farmer won't put fresh milk on top of milk that's too old, and dumps that first.
 fn Farm.milk(edit self, milking: Milking, now: Minute, edit log: Logbook) {
   claim @tank.liters - old @tank.liters == log.totals.still_held() - (old log).totals.still_held()
+  claim log.adds_to(old log, now, now)
 
   // Good milk is never dumped, and none is spilled while there's room for it.
   claim log.totals.dumped == old log.totals.dumped or (old @tank).is_too_old(now)
@@ -73,6 +74,7 @@ pub fn milk_if_due(edit farms: List<Farm>, now: Minute, edit log: Logbook) {
   claim liters_held(farms) - liters_held(old farms)
     == log.totals.still_held() - (old log).totals.still_held()
   claim log.totals.processed == old log.totals.processed
+  claim log.adds_to(old log, now, now)
 
   milking = Milking.all.first_where(each => each.time == calendar.time_of_day(now)) else return
   for edit farm in farms { farm.milk(milking, now, edit log) }

@@ -65,6 +65,14 @@ pub fn Logbook.continues(self, earlier: Logbook, since: Minute) -> Bool {
     and @totals.are_at_least(earlier.totals)
 }
 
+// Whether this is `earlier` after some of a day's work, with any new entries dated `from` to `to`.
+pub spec fn Logbook.adds_to(self, earlier: Logbook, from: Int, to: Int) -> Bool {
+  earlier.entries.is_prefix_of(@entries)
+    and every i in earlier.entries.size..@entries.size { from <= @entries[i].at <= to }
+    and @midnight_totals == earlier.midnight_totals
+    and @totals.are_at_least(earlier.totals)
+}
+
 // This is the only way to count milk as lost, so every loss has an entry.
 pub fn Logbook.record(edit self, at: Minute, take event: Event) {
   match event {

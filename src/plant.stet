@@ -46,6 +46,7 @@ pub fn Plant.take_in(edit self, edit load: Tank, now: Minute) {
 pub fn Plant.run_dryer(edit self, now: Minute, edit log: Logbook) {
   claim @silo - old @silo == log.totals.still_held() - (old log).totals.still_held()
   claim log.totals.processed - old log.totals.processed == old @silo - @silo
+  claim log.adds_to(old log, now, now + 1)
 
   // A running dryer draws steadily, and the minute that empties the silo starts a full cleaning.
   claim if old @dryer is :running { @silo == max(old @silo - @draw, 0) }

@@ -33,11 +33,12 @@ pub State is saved_state.Stored {
 
     viewer = access.writer_for(tx)
     past_is_fixed = games.all_changes(before.games, (_, old_row, new_row) => {
-      earlier = access.read_game(viewer, old_row else return true) else return false
       later = access.read_game(viewer, new_row else return true) else return false
+      earlier = access.read_game(viewer, old_row else return true) else return false
       later.district.follows(earlier.district)
     })
 
-    tx.guard_rule("what has happened in a district stays as it was", past_is_fixed)
+    kept_past = tx.keeps_rule("what has happened in a district stays as it was", past_is_fixed)
+    proved require kept_past
   }
 }

@@ -57,6 +57,7 @@ pub fn make_stops(
   claim liters_held(fleet) + farms.liters_held(all_farms)
     == liters_held(old fleet) + farms.liters_held(old all_farms)
   claim log.totals == old log.totals
+  claim log.adds_to(old log, now, now)
 
   for edit tanker in fleet {
     match tanker.activity {
@@ -76,6 +77,7 @@ pub fn make_stops(
 pub fn drive(edit fleet: List<Tanker>, all_farms: [Farm], now: Minute, edit log: Logbook) {
   claim liters_held(fleet) == liters_held(old fleet)
   claim log.totals == logbook.Totals { ..old log.totals, km: log.totals.km }
+  claim log.adds_to(old log, now, now)
 
   for edit tanker in fleet {
     tanker.roster.note_due_routes(now)

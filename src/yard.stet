@@ -18,6 +18,7 @@ pub fn unload(edit fleet: List<Tanker>, edit plant: Plant, now: Minute, edit log
     == liters_held(old fleet) + old plant.silo + old log.totals.rejected
   claim log.totals == logbook.Totals { ..old log.totals, rejected: log.totals.rejected }
   claim plant.dryer == old plant.dryer
+  claim log.adds_to(old log, now, now)
 
   // Every load in the queue that has passed the limit is refused whole, and no other milk is.
   claim log.totals.rejected - old log.totals.rejected
@@ -50,6 +51,7 @@ pub fn unload(edit fleet: List<Tanker>, edit plant: Plant, now: Minute, edit log
 // Works the wash bay for one minute.
 pub fn wash(edit fleet: List<Tanker>, now: Minute, edit log: Logbook) {
   claim liters_held(fleet) == liters_held(old fleet) and log.totals == old log.totals
+  claim log.adds_to(old log, now, now)
 
   for edit tanker in fleet {
     if tanker.activity is :washing(until) and now >= until {
