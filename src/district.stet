@@ -2,6 +2,7 @@
 import server/store
 import ./calendar { Minute, day, season_end }
 import ./farms { Farm }
+import ./history
 import ./logbook { Logbook }
 import ./plant { Plant }
 import ./roster { Routes }
@@ -30,14 +31,37 @@ pub type District {
   claim 0 <= @now <= season_end
   // Nothing changes what has already happened.
   claim every method { @follows(old self) }
+  // A new district has kept the rules about age and cleaning, so it keeps them all season.
+  claim every method {
+    if (old self).has_kept_rules() { @has_kept_rules() }
+  }
 
 pub District is store.Row
 pub District is Equal
 
+// No entry in the log breaks a rule of `History.allows`, and the log tells the truth: the tanks and
+// the dryer are as it says, and the silo has had no milk but its opening stock and the deliveries.
+spec fn District.has_kept_rules(self) -> Bool {
+  told = @log.history()
+  told.kept_rules
+    and told.fits_farms(@farms, @now)
+    and told.fits_fleet(@tankers)
+    and told.fits_dryer(@plant)
+    and @plant.silo + @log.totals.processed == @plant.draw * 10 * 60 + told.delivered
+}
+
 // The season opens with the day before's milk waiting on the farms.
 pub fn District.new(seed: Seed) -> District {
+  claim result.has_kept_rules()
+
   var all_farms = farms.invent(seed), log = Logbook()
-  for minute in -day..0 { farms.milk_if_due(edit all_farms, minute, edit log) }
+  for minute in -day..0 {
+    invariant log.history().fits_farms(all_farms, minute)
+    invariant log.history() == history.History { ..history.of([]), farms: log.history().farms }
+    invariant log.totals.processed == 0
+
+    farms.milk_if_due(edit all_farms, minute, edit log)
+  }
 
   // The dryer is set to use the season's milk, so it's short before the peak and behind at the top.
   plant = Plant(all_farms.sum(farm => farm.season_liters()) / season_end)
@@ -78,6 +102,7 @@ pub fn District.run_until(edit self, target: Minute) {
 fn District.play_minute(edit self) {
   require not @is_over()
   claim @now == old @now + 1
+  claim @log.adds_entries_to(old @log, old @now)
   claim if old @plant.dryer is :stopped(clean_at) and @now <= clean_at {
     @plant.dryer == :stopped(clean_at) and @log.totals.processed == old @log.totals.processed
   }

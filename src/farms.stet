@@ -1,6 +1,7 @@
 // Dairy farms: their milkings, and how a district's are invented.
 import random
 import ./calendar { Minute, hour }
+import ./history { History }
 import ./logbook { Logbook }
 import ./milk { Tank }
 import ./roads { Place }
@@ -39,11 +40,19 @@ pub fn Farm.season_liters(self) -> Int {
 // A farmer won't put fresh milk on top of milk that's too old, and dumps that first.
 fn Farm.milk(edit self, milking: Milking, now: Minute, edit log: Logbook) {
   claim @tank.liters - old @tank.liters == log.totals.still_held() - (old log).totals.still_held()
-  claim log.adds_to(old log, now, now)
+  claim log.adds_to(old log, now)
 
   // Good milk is never dumped, and none is spilled while there's room for it.
   claim log.totals.dumped == old log.totals.dumped or (old @tank).is_too_old(now)
   claim log.totals.spilled == old log.totals.spilled or @tank.liters == @tank.capacity
+
+  // The milk is stamped with the time of this milking.
+  spec was = (old log).history()
+  claim if was.fits_farm(old self, now) and history.next_milking(now) == now {
+    log.history().fits_farm(self, now + 1)
+      and log.history()
+        == History { ..was, farms: was.farms.with_item_at(@number - 1, @tank.oldest else now) }
+  }
 
   if @tank.is_too_old(now) { log.record(now, :dumped(@number, @tank.drain())) }
 
@@ -74,10 +83,24 @@ pub fn milk_if_due(edit farms: List<Farm>, now: Minute, edit log: Logbook) {
   claim liters_held(farms) - liters_held(old farms)
     == log.totals.still_held() - (old log).totals.still_held()
   claim log.totals.processed == old log.totals.processed
-  claim log.adds_to(old log, now, now)
+  claim log.adds_to(old log, now)
+
+  spec was = (old log).history()
+  claim if was.fits_farms(old farms, now) {
+    log.history().fits_farms(farms, now + 1)
+      and log.history() == History { ..was, farms: log.history().farms }
+  }
 
   milking = Milking.all.first_where(each => each.time == calendar.time_of_day(now)) else return
-  for edit farm in farms { farm.milk(milking, now, edit log) }
+  for done, edit farm in farms {
+    invariant if was.fits_farms(old farms, now) {
+      log.history() == History { ..was, farms: log.history().farms } and every i, each in farms {
+        each.number == i + 1 and log.history().fits_farm(each, if i < done { now + 1 } else { now })
+      }
+    }
+
+    farm.milk(milking, now, edit log)
+  }
 }
 
 const names: List<Text> = [
@@ -105,6 +128,9 @@ fn block_centers() -> List<Place> {
 // The same seed always gives the same farms.
 pub fn invent(seed: Int) -> List<Farm> {
   claim liters_held(result) == 0
+  claim every i, farm in result {
+    farm.number == i + 1 and farm.tank.capacity > 0 and farm.tank.oldest is none
+  }
 
   var rng = random.new(seed), farms = List<Farm>()
   centers = rng.sample(block_centers(), farm_count)

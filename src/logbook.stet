@@ -1,6 +1,7 @@
 // The record of a season: what has happened, and the running totals.
 import server/store
 import ./calendar { Minute }
+import ./history { History }
 
 // Amounts of milk are in liters.
 pub data Totals {
@@ -65,16 +66,27 @@ pub fn Logbook.continues(self, earlier: Logbook, since: Minute) -> Bool {
     and @totals.are_at_least(earlier.totals)
 }
 
-// Whether this is `earlier` after some of a day's work, with any new entries dated `from` to `to`.
-pub spec fn Logbook.adds_to(self, earlier: Logbook, from: Int, to: Int) -> Bool {
-  earlier.entries.is_prefix_of(@entries)
-    and every i in earlier.entries.size..@entries.size { from <= @entries[i].at <= to }
+// Whether the entries are `earlier`'s, and then any that are dated `now`. The dryer runs empty as a
+// minute ends, so that's dated the next.
+pub spec fn Logbook.adds_entries_to(self, earlier: Logbook, now: Int) -> Bool {
+  earlier.entries.is_prefix_of(@entries) and every i in earlier.entries.size..@entries.size {
+    @entries[i].at == if @entries[i].event is :dryer_ran_empty { now + 1 } else { now }
+  }
+}
+
+// Whether this is `earlier` after some of the work of the minute `now`.
+pub spec fn Logbook.adds_to(self, earlier: Logbook, now: Int) -> Bool {
+  @adds_entries_to(earlier, now)
     and @midnight_totals == earlier.midnight_totals
     and @totals.are_at_least(earlier.totals)
 }
 
+pub spec fn Logbook.history(self) -> History { history.of(@entries) }
+
 // This is the only way to count milk as lost, so every loss has an entry.
 pub fn Logbook.record(edit self, at: Minute, take event: Event) {
+  claim @history() == (old self).history().after(Entry { at, event })
+
   match event {
     :spilled(_, liters) => @totals.spilled += liters
     :dumped(_, liters) => @totals.dumped += liters

@@ -1,6 +1,7 @@
 // The powder plant's silo, and the dryer that draws from it.
 import server/store
 import ./calendar { Minute, hour }
+import ./history { History }
 import ./logbook { Logbook }
 import ./milk { Tank }
 
@@ -46,7 +47,7 @@ pub fn Plant.take_in(edit self, edit load: Tank, now: Minute) {
 pub fn Plant.run_dryer(edit self, now: Minute, edit log: Logbook) {
   claim @silo - old @silo == log.totals.still_held() - (old log).totals.still_held()
   claim log.totals.processed - old log.totals.processed == old @silo - @silo
-  claim log.adds_to(old log, now, now + 1)
+  claim log.adds_to(old log, now)
 
   // A running dryer draws steadily, and the minute that empties the silo starts a full cleaning.
   claim if old @dryer is :running { @silo == max(old @silo - @draw, 0) }
@@ -61,6 +62,12 @@ pub fn Plant.run_dryer(edit self, now: Minute, edit log: Logbook) {
     } else {
       self == old self
     }
+  }
+
+  spec was = (old log).history()
+  claim if was.fits_dryer(old self) {
+    log.history().fits_dryer(self)
+      and log.history() == History { ..was, dryer_emptied_at: log.history().dryer_emptied_at }
   }
 
   if @dryer is :stopped(clean_at) {

@@ -1,6 +1,7 @@
 // The tankers, and their trips round the farms.
 import ./calendar { Minute }
 import ./farms { Farm, FarmNumber }
+import ./history { History }
 import ./logbook { Logbook }
 import ./milk { Tank }
 import ./roads { Place }
@@ -37,6 +38,7 @@ pub data Tanker {
 
 pub fn new_fleet() -> List<Tanker> {
   claim liters_held(result) == 0
+  claim history.of([]).fits_fleet(result)
 
   List.filled_by(tanker_count, index => Tanker { number: index + 1 })
 }
@@ -57,7 +59,14 @@ pub fn make_stops(
   claim liters_held(fleet) + farms.liters_held(all_farms)
     == liters_held(old fleet) + farms.liters_held(old all_farms)
   claim log.totals == old log.totals
-  claim log.adds_to(old log, now, now)
+  claim log.adds_to(old log, now)
+
+  spec was = (old log).history()
+  claim if was.fits_farms(old all_farms, now + 1) and was.fits_fleet(old fleet) {
+    log.history().fits_farms(all_farms, now + 1)
+      and log.history().fits_fleet(fleet)
+      and log.history() == History { ..was, farms: log.history().farms, loads: log.history().loads }
+  }
 
   for edit tanker in fleet {
     match tanker.activity {
@@ -77,7 +86,9 @@ pub fn make_stops(
 pub fn drive(edit fleet: List<Tanker>, all_farms: [Farm], now: Minute, edit log: Logbook) {
   claim liters_held(fleet) == liters_held(old fleet)
   claim log.totals == logbook.Totals { ..old log.totals, km: log.totals.km }
-  claim log.adds_to(old log, now, now)
+  claim log.adds_to(old log, now)
+  claim log.history() == (old log).history()
+  claim if log.history().fits_fleet(old fleet) { log.history().fits_fleet(fleet) }
 
   for edit tanker in fleet {
     tanker.roster.note_due_routes(now)

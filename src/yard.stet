@@ -1,5 +1,6 @@
 // The plant's yard, where tankers queue for its one unloading bay and its one wash bay.
 import ./calendar { Minute }
+import ./history { History }
 import ./logbook { Logbook }
 import ./plant { Plant }
 import ./tankers { Tanker, liters_held }
@@ -18,11 +19,18 @@ pub fn unload(edit fleet: List<Tanker>, edit plant: Plant, now: Minute, edit log
     == liters_held(old fleet) + old plant.silo + old log.totals.rejected
   claim log.totals == logbook.Totals { ..old log.totals, rejected: log.totals.rejected }
   claim plant.dryer == old plant.dryer
-  claim log.adds_to(old log, now, now)
+  claim log.adds_to(old log, now)
 
   // Every load in the queue that has passed the limit is refused whole, and no other milk is.
   claim log.totals.rejected - old log.totals.rejected
     == (old fleet).sum(tanker => if is_spoiled(tanker, now) { tanker.load.liters } else { 0 })
+
+  spec was = (old log).history()
+  claim if was.fits_fleet(old fleet) {
+    delivered = was.delivered + plant.silo - old plant.silo
+    log.history().fits_fleet(fleet)
+      and log.history() == History { ..was, loads: log.history().loads, delivered }
+  }
 
   for edit tanker in fleet {
     if tanker.activity is :unloading(until) and now >= until {
@@ -51,7 +59,9 @@ pub fn unload(edit fleet: List<Tanker>, edit plant: Plant, now: Minute, edit log
 // Works the wash bay for one minute.
 pub fn wash(edit fleet: List<Tanker>, now: Minute, edit log: Logbook) {
   claim liters_held(fleet) == liters_held(old fleet) and log.totals == old log.totals
-  claim log.adds_to(old log, now, now)
+  claim log.adds_to(old log, now)
+  claim log.history() == (old log).history()
+  claim if log.history().fits_fleet(old fleet) { log.history().fits_fleet(fleet) }
 
   for edit tanker in fleet {
     if tanker.activity is :washing(until) and now >= until {
