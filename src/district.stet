@@ -90,13 +90,18 @@ pub fn District.leave_routes(edit self, tanker: TankerNumber, take routes: Route
 // Plays on to `target`, or to the end of the season. Time never goes back.
 pub fn District.run_until(edit self, target: Minute) {
   claim @now == max(old @now, min(target, season_end))
+  claim (old self).played_until(@now) == some(self)
 
   // Whatever else happens, a dryer that's being cleaned stays stopped until that's finished.
   claim if old @plant.dryer is :stopped(clean_at) and @now <= clean_at {
     @plant.dryer == :stopped(clean_at) and @log.totals.processed == old @log.totals.processed
   }
 
-  while @now < target and not @is_over() { @play_minute() }
+  while @now < target and not @is_over() {
+    invariant (old self).played_until(@now) == some(self)
+
+    @play_minute()
+  }
 }
 
 fn District.play_minute(edit self) {
@@ -115,4 +120,40 @@ fn District.play_minute(edit self) {
   @plant.run_dryer(@now, edit @log)
   @now += 1
   if calendar.time_of_day(@now) == 0 { @log.close_day() }
+}
+
+// The result is optional because a proof takes it to be none if the call doesn't return.
+fn District.a_minute_later(self) -> District? {
+  if @is_over() { return none }
+  var later = copy self
+  later.play_minute()
+  later
+}
+
+spec fn District.played_until(self, minute: Int) -> District? {
+  decreases minute - @now
+
+  if minute <= @now { self } else { (try @played_until(minute - 1)).a_minute_later() }
+}
+
+proof fn plays_on_from(start: District, stop: District, minute: Int) {
+  require start.now <= stop.now <= minute and start.played_until(stop.now) == some(stop)
+  decreases minute - stop.now
+  claim stop.played_until(minute) == start.played_until(minute)
+
+  if minute > stop.now { plays_on_from(start, stop, minute - 1) }
+}
+
+// A season comes out the same whether or not it's stopped on the way. Nothing calls this.
+pub fn stopping_changes_nothing(start: District, stop: Minute, end: Minute) -> Bool {
+  require stop <= end
+  claim result
+
+  var watched = copy start, unwatched = copy start
+  watched.run_until(stop)
+  spec stopped = watched
+  watched.run_until(end)
+  unwatched.run_until(end)
+  proof plays_on_from(start, stopped, watched.now)
+  watched == unwatched
 }
