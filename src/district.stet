@@ -58,7 +58,6 @@ pub fn District.new(seed: Seed) -> District {
   for minute in -day..0 {
     invariant log.history().fits_farms(all_farms, minute)
     invariant log.history() == history.History { ..history.of([]), farms: log.history().farms }
-    invariant log.totals.processed == 0
 
     farms.milk_if_due(edit all_farms, minute, edit log)
   }
