@@ -226,11 +226,12 @@ fn send_routes(client: TestClient, tanker: Int, routes: [Route]) -> Reply {
 fn read_log(client: TestClient, only_trouble: Bool) -> List<(Text, Text)> {
   var entries = List<(Text, Text)>(), from = 0
   loop {
-    reply = client.get("/district/log?from={from}&limit=150&only_trouble={only_trouble}")
+    reply = client.get("/district/log?from={from}&limit=20&only_trouble={only_trouble}")
     page = json.decode<log_view.LogPage>(reply.body)
-    expect page.entries.size == 150 or (page.entries.size < 150 and not page.has_more)
+    expect page.entries.size == 20 or (page.entries.size < 20 and not page.has_more)
     entries.extend(page.entries.map(entry => (entry.at, entry.what)))
     if not page.has_more { return entries }
+    expect page.next > from
     from = page.next
   }
 }
@@ -241,7 +242,7 @@ test "the server shows what the model has" (seed: Seed, steps: Steps, orders_see
     ann = sign_up("ann")
     expect ann.post("/district", json.object().put("seed", seed).finish()).status() == 201
     var model = Model(seed), pace = 0, rng = random.new(orders_seed)
-    for step in [Step.new_routes, :new_pace] + steps {
+    for step in [Step.new_routes, :new_pace, :skip] + steps {
       status = if model.now == 20_160 { 409 } else { 200 }
       match step {
         :new_routes => {
