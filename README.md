@@ -78,18 +78,37 @@ its first reply again, so a skip is safe to retry.
 - Every liter milked is in a farm's tank, a tanker or the silo, or was processed, spilled, dumped or
   rejected. That holds after every minute, and of the season's figures in the report.
 - No tank, tanker or silo holds more than its capacity, or less than nothing.
-- Mixing milk gives it the age of its oldest part. The silo never takes a load that's over 48 hours
-  old. Every queued load that's older is refused whole, and no other is.
+- All season, whatever the orders, a farm's milk is as old as the first milking since its tank was
+  emptied, and a load is as old as the oldest milk that went into it. The plant takes no load that's
+  over 48 hours old, and refuses no other. The silo gets no milk but its opening stock and those
+  deliveries. Each time that the queue is worked, every load in it that's too old is refused whole.
 - A farmer dumps only milk that's too old, and spills only from a full tank.
-- A dryer that empties the silo stops for a full 4 hours, and processes nothing in that time. It
-  restarts as soon as it's clean and has 2 hours' milk.
-- Only its owner can read or change a district. This trusts the server library's sign-in and store.
+- A dryer that empties the silo stops for a full 4 hours, and processes nothing in that time. In no
+  season does it restart sooner. Each time that it's worked, it restarts if it's clean and has 2
+  hours' milk.
+- A district comes out the same whether it's played to a given minute at once or with stops.
+- No request changes a saved district's past, short of giving it up. Its time doesn't go back, its
+  log's entries and closed days stay as they are, no total falls, and nothing is added for an earlier
+  time. Every save checks this too.
+- Only its owner can read or change a district. Other people's districts make no difference to the
+  one that's fetched for you, or to the refusal if you have none.
 
-The proofs about age and cleaning take the time that each step is given. That it's the right time,
-and that each milking is stamped with it, is only tested.
+**Where the proofs stop.** They cover the calls that return, and don't rule out a panic. They trust
+the server library's sign-in and store. The rules about a whole season start from a new district,
+and aren't checked again when a saved one is read. Apart from the report's balance of liters, they
+say nothing of how a district is turned into a reply, or of how long that takes.
 
-Every save checks that a district's time hasn't gone back, and that its log has only grown.
+The proof about the past compares one save with the next, and only an order saves. That an order
+doesn't undo what you were shown since the last one is only tested. It can, if the machine's clock
+is set back (see NOTES.md).
 
-The rest is only tested: yields, driving, the order of the queues, washes, costs, the clock, crashes
-and simultaneous requests. Random seasons are audited against a separate model of the rules, and
-have to come out the same however often they're looked at.
+## What's only tested
+- Yields, driving, that a route which falls due is driven, the order of the queues and of the work
+  within a minute, washes and costs. A separate model plays random seasons from the orders alone,
+  and the game has to match its log entry for entry. The model takes the invented farms as given.
+- What's shown. Each field of the district and the report is compared with the model, and so are the
+  time and kind of each log entry. The log's sentences and the map have tests of their own.
+- The clock, crashes and disk faults, and that simultaneous requests are answered as if they had
+  come one at a time.
+- That no route's reply, including those for joining and logging in, tells an outsider about your
+  district.
