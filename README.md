@@ -99,8 +99,8 @@ and aren't checked again when a saved one is read. Apart from the report's balan
 say nothing of how a district is turned into a reply, or of how long that takes.
 
 The proof about the past compares one save with the next, and only an order saves. That an order
-doesn't undo what you were shown since the last one is only tested. It can, if the machine's clock
-is set back (see NOTES.md).
+doesn't undo what you were shown since the last one is only tested. Setting the machine's clock
+back does undo that (see NOTES.md).
 
 ## What's only tested
 - Yields, driving, that a route which falls due is driven, the order of the queues and of the work
