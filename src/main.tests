@@ -128,6 +128,28 @@ test "a trip that's under way is finished, even if its route is taken away" with
   })
 }
 
+test "a route is the same route however its days are written" with scenarios {
+  with_server(() => {
+    (days, rewritten) =
+      each(("[1,3]", "[3,1]"), ("[1,3]", "[1,3,3]"), ("null", "[1,2,3,4,5,6,7,8,9,10,11,12,13,14]"))
+
+    route = "\{\"leaves\":\"00:30\",\"farms\":[1],\"days\":{days}}"
+    same_route = route.replace(days, rewritten)
+
+    // Ann's tanker is out when the route falls due, and she sends it again before that's back.
+    ann = dispatcher("ann")
+    _ = leave_routes(ann, 1, `{"leaves":"00:00","farms":[13,6]},` + route)
+    _ = ann.post("/district/skip", `{"hours":1}`)
+    expect leave_routes(ann, 1, same_route).int_at("tankers.0.overdue.size") == 1
+
+    // Bo lists it twice. The farm is 22 km from the plant.
+    bo = dispatcher("bo")
+    _ = leave_routes(bo, 1, "{route},{same_route}")
+    _ = bo.post("/district/skip", `{"hours":12}`)
+    expect bo.get("/district/report").int_at("season.km_driven") == 44
+  })
+}
+
 test "a route that can't be driven is refused" with scenarios {
   with_server(() => {
     ann = dispatcher("ann")
