@@ -3,7 +3,7 @@
 // number. Where the game works out a time or an order, the model acts it out: a tank remembers
 // every milking that went into it, a tanker moves a kilometer at a time, and a queue is a list.
 import random
-import ./calendar { TimeOfDay }
+import ./calendar { Day, TimeOfDay }
 import ./district { District }
 import ./farms { Farm, FarmNumber }
 import ./logbook { Entry, Event, Totals }
@@ -80,10 +80,21 @@ pub fn Model.new(seed: Int) -> Model {
   model
 }
 
+// Every minute of the season at which a route falls due.
+fn timetable(route: Route) -> Set<Int> {
+  days: List<Int> = route.days else List.filled_by(14, index => index + 1)
+  Set.of(days.map(day => (day - 1) * 1_440 + route.leaves.minutes))
+}
+
+// A route is known by where it goes and when, and not by how that's written.
+fn is_among(route: Route, routes: [Route]) -> Bool {
+  routes.any(other => other.farms == route.farms and timetable(other) == timetable(route))
+}
+
 pub fn Model.leave_routes(edit self, tanker: Int, routes: [Route]) {
   edit truck = @trucks[tanker - 1]
   truck.routes = routes
-  truck.due = truck.due.filter(route => routes.has(route))
+  truck.due = truck.due.filter(route => is_among(route, routes))
 }
 
 pub fn Model.run_until(edit self, target: Int) {
@@ -212,7 +223,7 @@ fn Model.work_wash(edit self) {
 fn Model.depart(edit self, index: Int) {
   edit truck = @trucks[index]
   for route in truck.routes {
-    if route.leaves.minutes != @now % 1_440 or truck.due.has(route) { continue }
+    if route.leaves.minutes != @now % 1_440 or is_among(route, truck.due) { continue }
     if route.days is some(days) and not days.has(@now / 1_440 + 1) { continue }
     truck.due.push(route)
   }
@@ -285,11 +296,27 @@ pub fn Model.silo_runs_out(self) -> Int {
   }
 }
 
-// A tanker, and new routes for it. They often share a time, and one may be listed twice or kept
-// from the tanker's last orders.
+// The same route with its days written another way, or one that differs from it in just one thing.
+fn lookalike(route: Route, edit rng: random.Rng) -> Route {
+  var days: List<Day> = route.days else List.filled_by(14, index => Day(index + 1))
+  match rng.below(8) {
+    0 | 1 => return route
+    2 => return Route { ..route, farms: route.farms.reversed() }
+    3 => return Route { ..route, leaves: TimeOfDay { minutes: rng.below(1_440) } }
+    4 => days[rng.below(days.size)] = rng.between(1, 14)
+    5 if days.size < 14 => days.push(days[0])
+    else => rng.shuffle(edit days)
+  }
+
+  Route { ..route, days }
+}
+
+// A tanker, and new routes for it. They often share a time, and one may be like another of them, or
+// like one of the tanker's last orders.
 pub fn Model.random_orders(self, edit rng: random.Rng) -> (Int, Routes) {
   tanker = rng.between(1, 3)
-  var routes = rng.sample(@trucks[tanker - 1].routes, rng.between(0, 2))
+  kept = rng.sample(@trucks[tanker - 1].routes, rng.between(0, 2))
+  var routes = kept.map(route => lookalike(route, edit rng))
   for _ in 0..rng.between(0, 6) {
     minutes = if rng.below(6) == 0 { 360 } else { rng.below(1_440) }
     stops = rng.sample(List.filled_by(16, index => FarmNumber(index + 1)), rng.between(1, 4))
@@ -300,7 +327,9 @@ pub fn Model.random_orders(self, edit rng: random.Rng) -> (Int, Routes) {
     }
 
     routes.push(Route { leaves: TimeOfDay { minutes }, farms: stops, days })
-    if rng.below(6) == 0 and rng.choice(routes) is some(repeated) { routes.push(repeated) }
+    if rng.below(6) == 0 and rng.choice(routes) is some(repeated) {
+      routes.push(lookalike(repeated, edit rng))
+    }
   }
 
   (tanker, routes)
