@@ -31,6 +31,8 @@ SPEC.md doesn't settle these. Each has the answer that the program gives today.
 - A route that falls due while its tanker is busy is driven as soon as it's free, earliest first. It's
   driven once, even if it falls due again meanwhile or is listed twice.
 - New routes don't change a trip that's under way. They cancel an overdue route unless they include it.
+- Two routes are the same if they leave at the same time on the same days, for the same farms in the
+  same order. It doesn't matter how the days are written.
 - Milk that's exactly 48 hours old is still good. What a full tanker leaves behind keeps its age.
 - A load goes into the silo as its unloading begins. The whole queue waits behind a load that doesn't
   fit. Tankers that join a queue in the same minute go in the order of their numbers.

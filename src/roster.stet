@@ -21,6 +21,22 @@ fn Route.falls_due(self, now: Minute) -> Bool {
   days.any(day => day == calendar.day_of(now))
 }
 
+// A bit for each day on which it's driven, with day 1's the lowest.
+fn Route.day_bits(self) -> Int {
+  days = @days else return (1 << calendar.season_days) - 1
+  var bits = 0
+  for day in days { bits |= 1 << (day - 1) }
+  bits
+}
+
+// Compare routes by this and not by `==`, since the same days can be written in many ways.
+fn Route.is_among(self, routes: [Route]) -> Bool {
+  bits = @day_bits()
+  routes.any(
+    other => other.leaves == @leaves and other.farms == @farms and other.day_bits() == bits
+  )
+}
+
 pub type Roster {
   pub readonly routes: Routes = [],
   pub readonly overdue: List<Route> = [],  // fell due while the tanker was busy, earliest first
@@ -33,14 +49,14 @@ pub fn Roster.new() -> Roster { Roster {} }
 
 // An overdue route keeps its turn if it's still among the new ones.
 pub fn Roster.replace_routes(edit self, take routes: Routes) {
-  @overdue.retain(route => routes.has(route))
+  @overdue.retain(route => route.is_among(routes))
   @routes = routes
 }
 
 // A route that falls due again before it has been driven is still only driven once.
 pub fn Roster.note_due_routes(edit self, now: Minute) {
   for route in @routes {
-    if route.falls_due(now) { @overdue.push_unique(route) }
+    if route.falls_due(now) and not route.is_among(@overdue) { @overdue.push(route) }
   }
 }
 
