@@ -46,6 +46,11 @@ fn Farm.milk(edit self, milking: Milking, now: Minute, edit log: Logbook) {
   claim log.totals.dumped == old log.totals.dumped or (old @tank).is_too_old(now)
   claim log.totals.spilled == old log.totals.spilled or @tank.liters == @tank.capacity
 
+  // Milk that's too old is all dumped.
+  claim if (old @tank).is_too_old(now) {
+    log.totals.dumped == old log.totals.dumped + old @tank.liters
+  }
+
   // The milk is stamped with the time of this milking.
   spec was = (old log).history()
   claim if was.fits_farm(old self, now) and history.next_milking(now) == now {

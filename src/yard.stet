@@ -25,6 +25,15 @@ pub fn unload(edit fleet: List<Tanker>, edit plant: Plant, now: Minute, edit log
   claim log.totals.rejected - old log.totals.rejected
     == (old fleet).sum(tanker => if is_spoiled(tanker, now) { tanker.load.liters } else { 0 })
 
+  // No load is kept waiting unless the bay is in use, or one in the queue doesn't fit in the silo.
+  claim if fleet.any(tanker => tanker.activity is :waiting_to_unload(_)) {
+    fleet.any(tanker => match tanker.activity {
+      :unloading(until) => until > now
+      :waiting_to_unload(_) => tanker.load.liters > plant.silo_room()
+      else => false
+    })
+  }
+
   spec was = (old log).history()
   claim if was.fits_fleet(old fleet) {
     delivered = was.delivered + plant.silo - old plant.silo
@@ -87,6 +96,12 @@ fn joined_at(queue: Queue, tanker: Tanker) -> Minute? {
 
 // The position of the tanker that has waited longest. A tie goes to the lower number.
 fn first_in(queue: Queue, fleet: [Tanker]) -> Int? {
+  claim if result is some(index) {
+    0 <= index < fleet.size and joined_at(queue, fleet[index]) is not none
+  }
+
+  claim if result is none { fleet.all(tanker => joined_at(queue, tanker) is none) }
+
   var first: (Minute, Int)? = none
   for index, tanker in fleet {
     since = joined_at(queue, tanker) else continue
