@@ -9,6 +9,22 @@ SPEC.md doesn't settle these. Each has the answer that the program gives today.
   milking, and it's recorded as lost. Until then a tanker that calls will take it, and spoil its load.
 - **How fast does time pass while a player is away?** At a pace that the player sets. They can also
   stop the clock, or skip ahead.
+- **Should a look be saved?** Today only an order is, so two faults can undo what a dispatcher with a
+  running clock was shown, against rule 5. One is setting the machine's clock back: at the top pace,
+  each second takes back 24 game minutes. The other is a disk that fails so badly that an order is
+  answered 503 `unsure` and can't be erased. Looks go on without that order, but after a restart it
+  may count from when it was sent. Saving each look would close both. Looks would then wait for the
+  disk and fail when it does, and a look while the machine's date is far ahead would end a season
+  for good.
+- **Is a route still the same one once its days are changed?** No. So adding day 5 to a route that's
+  overdue today cancels today's trip, and two routes that differ only in their days are both driven
+  on a day that they share. The alternative is to go by the time and the farms alone, and keep an
+  overdue trip while its own day is still listed.
+- **How much may one dispatcher have kept for retries?** The replies to 100,000 orders a day, in
+  memory. The largest is 84 KB, so one account can take over 8 GB. At half of the server's memory,
+  everyone's new replies stop being kept, and a retry gets 409 `already_done`. A lower limit would
+  refuse a busy script's orders, and keeping only small replies would give that 409 to anyone with
+  many routes.
 
 ## Rules that must always hold
 1. Every liter is in a tank, processed or recorded as lost.

@@ -72,20 +72,22 @@ minutes after logging in, that needs the `password` again.
 | `DELETE /district` | Gives up the season, so that you can start another |
 
 A refusal has an `error` code and a `message`. A write that repeats an `Idempotency-Key` header gets
-its first reply again, so a skip is safe to retry.
+its first reply again, or 409 `already_done` if the server was too short of memory to keep that.
+Either way it isn't done twice, so a skip is safe to retry for a day.
 
 ## What's proved
 - Every liter milked is in a farm's tank, a tanker or the silo, or was processed, spilled, dumped or
   rejected. That holds after every minute, and of the season's figures in the report.
 - No tank, tanker or silo holds more than its capacity, or less than nothing.
 - All season, whatever the orders, a farm's milk is as old as the first milking since its tank was
-  emptied, and a load is as old as the oldest milk that went into it. The plant takes no load that's
-  over 48 hours old, and refuses no other. The silo gets no milk but its opening stock and those
-  deliveries. Each time that the queue is worked, every load in it that's too old is refused whole.
-- A farmer dumps only milk that's too old, and spills only from a full tank.
+  emptied, and a load is as old as the oldest milk that went into it. The plant never takes a load
+  that's over 48 hours old, and never refuses a younger one. The silo gets no milk but its opening
+  stock and those deliveries.
+- Every load in the queue that's too old is refused whole. The others wait only while the bay is in
+  use, or one of them doesn't fit in the silo.
+- At a milking, a farmer dumps the tank if it's too old, and only then. Only a full tank spills.
 - A dryer that empties the silo stops for a full 4 hours, and processes nothing in that time. In no
-  season does it restart sooner. Each time that it's worked, it restarts if it's clean and has 2
-  hours' milk.
+  season does it restart sooner. It restarts once it's clean and has 2 hours' milk.
 - A district comes out the same whether it's played to a given minute at once or with stops.
 - No request changes a saved district's past, short of giving it up. Its time doesn't go back, its
   log's entries and closed days stay as they are, no total falls, and nothing is added for an earlier
@@ -98,14 +100,17 @@ the server library's sign-in and store. The rules about a whole season start fro
 and aren't checked again when a saved one is read. Apart from the report's balance of liters, they
 say nothing of how a district is turned into a reply, or of how long that takes.
 
+The rules about the queue and about restarting are proved for one minute's work. That the queue and
+the dryer are worked in every minute is only tested.
+
 The proof about the past compares one save with the next, and only an order saves. That an order
 doesn't undo what you were shown since the last one is only tested. Setting the machine's clock
-back does undo that (see NOTES.md).
+back does undo that, and so can a restart after the disk has failed (see NOTES.md).
 
 ## What's only tested
-- Yields, driving, that a route which falls due is driven, the order of the queues and of the work
-  within a minute, washes and costs. A separate model plays random seasons from the orders alone,
-  and the game has to match its log entry for entry. The model takes the invented farms as given.
+- Yields, driving, that a route which falls due is driven once, the order of the queues and of the
+  work within a minute, washes and costs. A separate model plays random seasons from the orders
+  alone, and the game has to match its log entry for entry. It takes the invented farms as given.
 - What's shown. Each field of the district and the report is compared with the model, and so are the
   time and kind of each log entry. The log's sentences and the map have tests of their own.
 - The clock, crashes and disk faults, and that simultaneous requests are answered as if they had

@@ -35,7 +35,7 @@ test "the clock goes on from where a skip or a new pace left it" {
   expect game.district.now == 560
 }
 
-test "setting the machine's clock back undoes nothing" {
+test "setting the machine's clock back undoes nothing that was saved" {
   var game = running_at(24)
   game.catch_up(start + 1h)
   before = copy game
