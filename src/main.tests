@@ -150,6 +150,116 @@ test "a route is the same route however its days are written" with scenarios {
   })
 }
 
+// In district 7, route A keeps its tanker busy until 08:33, so B and C have to wait for it.
+const route_a = `{"leaves":"06:30","farms":[11,1]}`
+const route_c = `{"leaves":"06:50","farms":[9]}`
+
+fn route_b(days: Str) -> Text { on_days(`{"leaves":"06:45","farms":[12]}`, days) }
+
+fn on_days(route: Str, days: Str) -> Text { route.replace("}", ",\"days\":{days}}") }
+
+fn send(client: TestClient, routes: [Text]) -> Reply { leave_routes(client, 1, routes.join(",")) }
+
+fn skip(client: TestClient, hours: Int) -> Reply {
+  client.post("/district/skip", json.object().put("hours", hours).finish())
+}
+
+// The log's entries of one kind, each as its time and its sentence.
+fn logged(client: TestClient, what: Str) -> List<Text> {
+  page = json.decode<log_view.LogPage>(client.get("/district/log?limit=1000").body)
+  page.entries.filter(entry => entry.what == what).map(entry => "{entry.at} {entry.text}")
+}
+
+fn departures(client: TestClient) -> List<Text> {
+  logged(client, "set_out").map(line => line.replace("Tanker 1 set out for ", "").trim_suffix("."))
+}
+
+test "an overdue trip is kept by new routes that still have its day" with scenarios {
+  with_server(() => {
+    ann = dispatcher("ann")
+    _ = send(ann, [route_a, route_b("[1,3]")])
+    _ = skip(ann, 7)
+
+    resent = send(ann, [route_a, route_b(each("[1,3,5]", "[1]", "null"))])
+    expect resent.json_at("tankers.0.overdue")
+      == `[{"leaves":"06:45","farms":[12],"days":[1,3],"km":92}]`
+
+    _ = skip(ann, 17)
+    expect departures(ann)[1..] == ["day 1 08:33 Longacre (12)"]
+    expect logged(ann, "collected").has("day 1 09:19 Tanker 1 took 17,040 L from Longacre (12).")
+  })
+}
+
+test "an overdue trip is cancelled for good if its day, its time or its farms change"
+    with scenarios {
+  with_server(() => {
+    (ann, first) = (dispatcher("ann"), route_b("[1,3]"))
+    _ = send(ann, [route_a, first])
+    _ = skip(ann, 7)
+
+    changed = each(route_b("[3,5]"), first.replace("45", "46"), first.replace("12", "12,16"))
+    for route in [changed, first] {
+      expect send(ann, [route_a, route]).json_at("tankers.0.overdue") == "[]"
+    }
+
+    _ = skip(ann, 17)
+    expect not ann.get("/district/log").contains("from Longacre") and departures(ann).size == 1
+  })
+}
+
+test "an overdue trip that's kept keeps its place" with scenarios {
+  with_server(() => {
+    ann = dispatcher("ann")
+    _ = send(ann, [route_a, route_b("[1,3]"), route_c])
+    _ = skip(ann, 7)
+    _ = send(ann, [route_c, route_b("[1,5]"), route_a])
+    _ = skip(ann, 17)
+    expect departures(ann)[1..] == ["day 1 08:33 Longacre (12)", "day 1 11:01 Inverlea (9)"]
+  })
+}
+
+test "a trip that's listed twice is driven once on a day that the two share" with scenarios {
+  with_server(() => {
+    ann = dispatcher("ann")
+    expect send(ann, [route_b("[1,2]"), route_b("[1,3]")]).int_at("tankers.0.routes.size") == 2
+    _ = skip(ann, 72)
+    expect departures(ann) == [1, 2, 3].map(number => "day {number} 06:45 Longacre (12)")
+  })
+}
+
+test "a trip that's overdue past midnight goes by the day on which it fell due" with scenarios {
+  with_server(() => {
+    ann = dispatcher("ann")
+    (first, second) = (`{"leaves":"23:00","farms":[5]}`, `{"leaves":"23:30","farms":[11]}`)
+    _ = send(ann, [first, on_days(second, "[1]")])
+    _ = skip(ann, 24)
+
+    (days, is_kept) = each(("[1,4]", true), ("[2,4]", false))
+    _ = send(ann, [first, on_days(second, days)])
+    _ = skip(ann, 12)
+    times = departures(ann)[1..].map(line => line[..11])
+    expect times == if is_kept { ["day 2 02:22"] } else { [] }
+  })
+}
+
+test "a trip that fell due on two days is kept by either of them, and driven once" with scenarios {
+  with_server(() => {
+    ann = dispatcher("ann")
+    backlog = List.filled_by(16, i => on_days("\{\"leaves\":\"00:00\",\"farms\":[{i + 1}]}", "[1]"))
+    last = `{"leaves":"00:30","farms":[11,1]}`
+    _ = send(ann, backlog + [on_days(last, "[1,2]")])
+    expect skip(ann, 25).json_at("tankers.0.overdue").count("00:30") == 1
+
+    (days, is_kept) = each(("[1]", true), ("[2]", true), ("[3]", false))
+    resent = send(ann, backlog + [on_days(last, days)])
+    expect resent.json_at("tankers.0.overdue").contains("00:30") == is_kept
+
+    _ = skip(ann, 22)
+    times = departures(ann)[16..].map(line => line[..11])
+    expect times == if is_kept { ["day 2 13:36"] } else { [] }
+  })
+}
+
 test "a route that can't be driven is refused" with scenarios {
   with_server(() => {
     ann = dispatcher("ann")
