@@ -7,7 +7,7 @@ import ./calendar { Day, TimeOfDay }
 import ./district { District }
 import ./farms { Farm, FarmNumber }
 import ./logbook { Entry, Event, Totals }
-import ./roster { Days, Route, Routes }
+import ./roster { Days, Route, Routes, Stops }
 
 pub data Vat { liters: Int = 0, milkings: List<Int> = [] }
 
@@ -23,10 +23,13 @@ pub type Job =
   | in_wash_queue
   | in_wash
 
+// A trip that's waiting for its truck, and each day on which it has fallen due since that began.
+pub data Wait { route: Route, days: List<Int> }
+
 pub data Truck {
   number: Int,
   routes: List<Route> = [],
-  due: List<Route> = [],
+  due: List<Wait> = [],
   stops: List<Int> = [],
   vat: Vat = Vat {},
   at: (Int, Int) = (0, 0),
@@ -80,21 +83,18 @@ pub fn Model.new(seed: Int) -> Model {
   model
 }
 
-// Every minute of the season at which a route falls due.
-fn timetable(route: Route) -> Set<Int> {
-  days: List<Int> = route.days else List.filled_by(14, index => index + 1)
-  Set.of(days.map(day => (day - 1) * 1_440 + route.leaves.minutes))
-}
+fn days_of(route: Route) -> List<Int> { route.days else List.filled_by(14, index => index + 1) }
 
-// A route is known by where it goes and when, and not by how that's written.
-fn is_among(route: Route, routes: [Route]) -> Bool {
-  routes.any(other => other.farms == route.farms and timetable(other) == timetable(route))
-}
+// A trip is known by its time and its farms, whatever its days.
+fn trip_of(route: Route) -> Text { "{route.leaves} {route.farms}" }
 
 pub fn Model.leave_routes(edit self, tanker: Int, routes: [Route]) {
   edit truck = @trucks[tanker - 1]
   truck.routes = routes
-  truck.due = truck.due.filter(route => is_among(route, routes))
+  truck.due = truck.due.filter(wait => {
+    listings = routes.filter(route => trip_of(route) == trip_of(wait.route))
+    Set.of(listings.flat_map(route => days_of(route))).has_any(Set.of(wait.days))
+  })
 }
 
 pub fn Model.run_until(edit self, target: Int) {
@@ -222,14 +222,17 @@ fn Model.work_wash(edit self) {
 
 fn Model.depart(edit self, index: Int) {
   edit truck = @trucks[index]
+  today = @now / 1_440 + 1
   for route in truck.routes {
-    if route.leaves.minutes != @now % 1_440 or is_among(route, truck.due) { continue }
-    if route.days is some(days) and not days.has(@now / 1_440 + 1) { continue }
-    truck.due.push(route)
+    if route.leaves.minutes != @now % 1_440 or not days_of(route).has(today) { continue }
+    match truck.due.find_where(wait => trip_of(wait.route) == trip_of(route)) {
+      some(place) => truck.due[place].days.push(today)
+      none => truck.due.push(Wait { route, days: [today] })
+    }
   }
 
   if truck.job is not :parked or truck.due.is_empty() { return }
-  stops: List<Int> = truck.due.remove(0).farms
+  stops: List<Int> = truck.due.remove(0).route.farms
   (truck.job, truck.stops) = (:driving_to(stops[0]), stops[1..])
   @note(:set_out(index + 1, stops))
 }
@@ -333,6 +336,27 @@ pub fn Model.random_orders(self, edit rng: random.Rng) -> (Int, Routes) {
   }
 
   (tanker, routes)
+}
+
+const backlog_stops: List<Stops> = [[12], [12, 16], [16, 12], [13, 6, 5]]
+
+// More routes than a tanker can drive, so that trips wait for days. Each of sixteen trips is listed
+// up to twice, on days around today. Some share their time, and some their farms, in either order.
+pub fn Model.random_backlog(self, edit rng: random.Rng) -> Routes {
+  today = @now / 1_440 + 1
+  nearby = List.filled_by(14, index => Day(index + 1)).filter(day => (day - today).abs() <= 2)
+  var routes = List<Route>()
+  for minutes in [0, 405, 406, 1_439] {
+    for stops in backlog_stops {
+      for _ in 0..rng.below(3) {
+        days: Days? = if rng.below(4) == 0 { none } else { rng.sample(nearby, rng.between(1, 3)) }
+        routes.push(Route { leaves: TimeOfDay { minutes }, farms: stops, days })
+      }
+    }
+  }
+
+  rng.shuffle(edit routes)
+  routes
 }
 
 // Expects the game to have the same history as the model, and the same milk in each tank.

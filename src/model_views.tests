@@ -58,7 +58,7 @@ fn tanker(model: Model, truck: Truck) -> TankerView {
     load: tank(truck.vat, 26_000),
     loads_until_wash: 3 - truck.dirty_loads,
     routes: truck.routes.map(each => route(model, each)),
-    overdue: truck.due.map(each => route(model, each)),
+    overdue: truck.due.map(wait => route(model, wait.route)),
   }
 }
 

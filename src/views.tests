@@ -43,3 +43,21 @@ test "the district, the report and the log show what the model has" (seed: Seed,
     expect shown.map(entry => (entry.at, entry.what)) == model_views.log(model, only_trouble)
   }
 }
+
+test "an overworked tanker keeps, drops and drives the trips that the model does" (
+  orders_seed: Int,
+) {
+  var game = Game(7), model = Model(7), rng = random.new(orders_seed)
+  while not game.district.is_over() {
+    routes = model.random_backlog(edit rng)
+    game.leave_routes(1, routes)
+    model.leave_routes(1, routes)
+    expect of_district(game).tankers == model_views.district(model, 0).tankers
+
+    // Two orders often come in the same minute, or with days between them.
+    minutes = if rng.below(3) == 0 { 0 } else { rng.below(3 * 1_440) }
+    game.skip(minutes)
+    model.run_until(model.now + minutes)
+    model.audit(game.district)
+  }
+}
