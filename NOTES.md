@@ -16,10 +16,6 @@ SPEC.md doesn't settle these. Each has the answer that the program gives today.
   may count from when it was sent. Saving each look would close both. Looks would then wait for the
   disk and fail when it does, and a look while the machine's date is far ahead would end a season
   for good.
-- **Is a route still the same one once its days are changed?** No. So adding day 5 to a route that's
-  overdue today cancels today's trip, and two routes that differ only in their days are both driven
-  on a day that they share. The alternative is to go by the time and the farms alone, and keep an
-  overdue trip while its own day is still listed.
 - **How much may one dispatcher have kept for retries?** The replies to 100,000 orders a day, in
   memory. The largest is 84 KB, so one account can take over 8 GB. At half of the server's memory,
   everyone's new replies stop being kept, and a retry gets 409 `already_done`. A lower limit would
@@ -35,6 +31,8 @@ SPEC.md doesn't settle these. Each has the answer that the program gives today.
 5. My season comes out the same however often I look, and nothing I do changes what has already
    happened.
 6. Nobody else can see or change my district.
+7. An overdue trip is driven exactly once, unless I take it, or its day, out of my routes, or the
+   season ends first.
 
 ## Other rules
 - A season opens at 00:00 on day 1, with the milk of "day 0" in the farms' tanks. That milk and the
@@ -44,11 +42,17 @@ SPEC.md doesn't settle these. Each has the answer that the program gives today.
 - What's shown for a minute is the district as that minute begins, so a route left at 06:00 can
   leave at 06:00. Within a minute the order is milking, arrivals and pickups, unloading, washing,
   departures, and then the dryer.
-- A route that falls due while its tanker is busy is driven as soon as it's free, earliest first. It's
-  driven once, even if it falls due again meanwhile or is listed twice.
-- New routes don't change a trip that's under way. They cancel an overdue route unless they include it.
-- Two routes are the same if they leave at the same time on the same days, for the same farms in the
-  same order. It doesn't matter how the days are written.
+- Two of a tanker's routes are the same trip if they have the same time, and the same farms in the
+  same order, whatever their days. It's driven once on a day that they share. `routes` shows both.
+- A trip that falls due while its tanker is busy is overdue, and is driven as soon as that's free,
+  earliest first. It isn't queued again meanwhile, whichever of its routes falls due.
+- New routes don't change a trip that's under way. They keep an overdue trip if one of them is the same
+  trip, and is driven on any day on which it fell due during its present wait. Otherwise it's
+  cancelled, and listing it again doesn't bring it back.
+- A kept trip keeps its place, and `overdue` shows the route as it was when it first fell due.
+- A district that was saved at version 1 plays by these rules from its last order on. Its overdue
+  trips stay overdue, and count as having fallen due on each of their days whose leaving time was
+  before that order. Two that are the same trip become one, in the place of the first.
 - Milk that's exactly 48 hours old is still good. What a full tanker leaves behind keeps its age.
 - A load goes into the silo as its unloading begins. The whole queue waits behind a load that doesn't
   fit. Tankers that join a queue in the same minute go in the order of their numbers.

@@ -10,7 +10,8 @@ clock, and come back to see what it cost.
     tmp/main
 
 It listens on http://127.0.0.1:8080, and keeps its data in data/. `HOST`, `PORT` and `DATA` change
-those, and `HOSTS` lists the public names that it answers to.
+those, and `HOSTS` lists the public names that it answers to. It opens the data of earlier builds, but
+they can't open what it saves, so back data/ up before you upgrade.
 
 ## A first day
 This uses curl and jq.

@@ -21,25 +21,24 @@ fn Route.falls_due(self, now: Minute) -> Bool {
   days.any(day => day == calendar.day_of(now))
 }
 
-// A bit for each day on which it's driven, with day 1's the lowest.
-fn Route.day_bits(self) -> Int {
-  days = @days else return (1 << calendar.season_days) - 1
-  var bits = 0
-  for day in days { bits |= 1 << (day - 1) }
-  bits
+// Compare routes by this and not by `==`, since their days make no difference.
+fn Route.is_same_trip(self, other: Route) -> Bool {
+  @leaves == other.leaves and @farms == other.farms
 }
 
-// Compare routes by this and not by `==`, since the same days can be written in many ways.
-fn Route.is_among(self, routes: [Route]) -> Bool {
-  bits = @day_bits()
-  routes.any(
-    other => other.leaves == @leaves and other.farms == @farms and other.day_bits() == bits
-  )
+// A trip that's waiting for its tanker.
+pub data OverdueTrip {
+  route: Route,            // as it was when it first fell due
+  fell_due: List<Minute>,  // each time during this wait
+}
+
+fn OverdueTrip.is_kept_by(self, route: Route) -> Bool {
+  route.is_same_trip(@route) and @fell_due.any(minute => route.falls_due(minute))
 }
 
 pub type Roster {
   pub readonly routes: Routes = [],
-  pub readonly overdue: List<Route> = [],  // fell due while the tanker was busy, earliest first
+  pub readonly overdue: List<OverdueTrip> = [],  // earliest first
 }
 
 pub Roster is store.Row
@@ -47,19 +46,42 @@ pub Roster is Equal
 
 pub fn Roster.new() -> Roster { Roster {} }
 
-// An overdue route keeps its turn if it's still among the new ones.
+// An overdue trip keeps its turn if the new routes have it on any day on which it fell due.
 pub fn Roster.replace_routes(edit self, take routes: Routes) {
-  @overdue.retain(route => route.is_among(routes))
+  @overdue.retain(trip => routes.any(route => trip.is_kept_by(route)))
   @routes = routes
 }
 
-// A route that falls due again before it has been driven is still only driven once.
 pub fn Roster.note_due_routes(edit self, now: Minute) {
   for route in @routes {
-    if route.falls_due(now) and not route.is_among(@overdue) { @overdue.push(route) }
+    if route.falls_due(now) { queue(edit @overdue, route, now) }
+  }
+}
+
+// A trip that falls due again before it has been driven is still only driven once.
+fn queue(edit overdue: List<OverdueTrip>, route: Route, now: Minute) {
+  match overdue.find_where(trip => trip.route.is_same_trip(route)) {
+    some(place) => overdue[place].fell_due.push_unique(now)
+    none => overdue.push(OverdueTrip { route, fell_due: [now] })
   }
 }
 
 pub fn Roster.take_next(edit self) -> Route? {
-  if @overdue.is_empty() { none } else { @overdue.remove(0) }
+  if @overdue.is_empty() { none } else { @overdue.remove(0).route }
+}
+
+// A roster as version 1 of District saved it, with no record of when its routes fell due.
+pub data RosterV1 { routes: Routes = [], overdue: List<Route> = [] }
+
+// Each overdue route counts as having fallen due on each of its days, before the minute `saved_at`.
+pub fn RosterV1.upgraded(self, saved_at: Minute) -> Roster {
+  var overdue = List<OverdueTrip>()
+  for route in @overdue {
+    for days_before in 0..calendar.season_days {
+      minute = days_before * calendar.day + route.leaves.minutes
+      if minute < saved_at and route.falls_due(minute) { queue(edit overdue, route, minute) }
+    }
+  }
+
+  Roster { routes: @routes, overdue }
 }

@@ -83,7 +83,7 @@ fn of_tanker(tanker: Tanker, all_farms: [Farm]) -> TankerView {
     load: of_tank(tanker.load),
     loads_until_wash: tanker.loads_until_wash,
     routes: tanker.roster.routes.map(route => of_route(route, all_farms)),
-    overdue: tanker.roster.overdue.map(route => of_route(route, all_farms)),
+    overdue: tanker.roster.overdue.map(trip => of_route(trip.route, all_farms)),
   }
 }
 

@@ -1,0 +1,52 @@
+// Starts the built server on version_1/, a data folder that was written when District was at
+// version 1. PROGRAM is the server's path, and URL its address.
+//
+// There Ann left `old_routes` for tanker 1 in district 7, and skipped to 00:00 on day 2. The last
+// three were overdue.
+import exec
+import io
+import json
+import settings
+import web
+
+const old_routes = `{"routes":[{"leaves":"23:00","farms":[5]},`
+  + `{"leaves":"23:30","farms":[11],"days":[1,2]},{"leaves":"23:30","farms":[11],"days":[1,3]},`
+  + `{"leaves":"23:45","farms":[9]}]}`
+
+// These have farm 11 on the day when it fell due, and farm 9 only at a time that's yet to come.
+const new_routes = `{"routes":[{"leaves":"23:30","farms":[11],"days":[1,4]},`
+  + `{"leaves":"23:45","farms":[9],"days":[2]}]}`
+
+const to_farm_11 = `{"leaves":"23:30","farms":[11],"days":[1,2],"km":26}`
+const to_farm_9 = `{"leaves":"23:45","farms":[9],"km":50}`
+
+const old_files = embed "version_1/"
+
+fn expect_overdue(reply: web.Response, expected: Str) {
+  overdue = json.parse(reply.body).at("tankers").item(0).at("overdue").json()
+  if overdue != expected { panic("the wrong trips are overdue: {overdue}") }
+}
+
+fn main() {
+  io.make_folders("data")
+  for (name, bytes) in old_files { io.save("data/{name}", bytes) }
+
+  program = settings.program("PROGRAM") else panic("PROGRAM isn't set")
+  options = exec.Start { output: :pipe, error: :inherit, overrides: exec.any_environment() }
+  :started(server) = exec.start(program, options) else panic("the server didn't start")
+  if Exec.stream(server, :output)?.next() is none { panic("the server didn't start") }
+
+  url = settings.url("URL") else panic("URL isn't set")
+  var api = web.Client { site: web.site(url) }
+  login = api.post("/login", :json(`{"name":"ann","password":"a long password"}`))
+  api.auth = web.bearer_from_secret(json.parse(login.body).at("token").text(), url)
+
+  both = "[{to_farm_11},{to_farm_9}]"
+  expect_overdue(api.get("/district"), both)
+  for (routes, overdue) in [(old_routes, both), (new_routes, "[{to_farm_11}]")] {
+    put = web.Request { method: "PUT", body: :json(routes) }
+    expect_overdue(api.request("/district/tankers/1/routes", put), overdue)
+  }
+
+  _ = exec.stop(server, :term, 10s)
+}
