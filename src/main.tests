@@ -6,8 +6,8 @@ import tasks
 import server/access_test { Customer }
 import server/request_search
 import server/scenarios {
-  Reply, TestClient, anonymous, as_user, day, kill, power_loss, send_unlogged, set_disk_fault,
-  start, wait,
+  Reply, TestClient, anonymous, as_user, day, kill, move_clock, power_loss, send_unlogged,
+  set_disk_fault, start, wait,
 }
 import server/two_worlds
 import ./calendar { TimeOfDay }
@@ -528,6 +528,104 @@ test "what a dispatcher has been shown isn't undone by an order that was still b
 
     expect replies[0].text_at("now") == "day 1 00:00"
     for reply in replies[1..] { expect reply.json_at("entries") == "[]" }
+  })
+}
+
+// Starts a season at the top pace, with a route that leaves at 00:10.
+fn start_racing(client: TestClient) {
+  expect client.post("/district", `{"seed":7}`).status() == 201
+  _ = send(client, [`{"leaves":"00:10","farms":[1]}`])
+  _ = client.put("/district/clock", `{"pace":1440}`)
+}
+
+fn time_shown(client: TestClient) -> Text { client.get("/district").text_at("now") }
+
+// Ann is shown 00:24, and then the machine's clock is set back to when her district had 00:00.
+fn ahead_of_the_clock() -> TestClient {
+  ann = sign_up("ann")
+  start_racing(ann)
+  wait(1s)
+  expect time_shown(ann) == "day 1 00:24"
+  move_clock(-1s)
+  ann
+}
+
+const timed_paths: List<Text> = ["/district", "/district/report", "/district/log"]
+
+test "a district waits at the time that was shown until the machine's clock catches up"
+    with scenarios {
+  with_server(() => {
+    ann = sign_up("ann")
+    start_racing(ann)
+    wait(1s)
+    shown = timed_paths.map(path => ann.get(path).body)
+    expect time_shown(ann) == "day 1 00:24" and departures(ann)[0].starts_with("day 1 00:10")
+
+    move_clock(-1s)
+    expect timed_paths.map(path => ann.get(path).body) == shown
+
+    recalled = send(ann, [])
+    expect recalled.text_at("now") == "day 1 00:24"
+    expect recalled.text_at("tankers.0.doing.what") == "driving_to_farm"
+    wait(2s)
+    expect time_shown(ann) == "day 1 00:48"
+  })
+}
+
+test "a skip counts from the time that was shown, and the next season starts afresh"
+    with scenarios {
+  with_server(() => {
+    ann = ahead_of_the_clock()
+    if each(true, false) { expect skip(ann, 1).text_at("now") == "day 1 01:24" }
+    _ = ann.delete("/district")
+    expect ann.post("/district", `{"seed":7}`).text_at("now") == "day 1 00:00"
+    expect ann.put("/district/clock", `{"pace":1440}`).text_at("now") == "day 1 00:00"
+    expect time_shown(ann) == "day 1 00:00"
+  })
+}
+
+test "a new pace counts from the time that was shown" with scenarios {
+  with_server(() => {
+    ann = ahead_of_the_clock()
+    expect ann.put("/district/clock", `{"pace":60}`).text_at("now") == "day 1 00:24"
+    wait(2s)
+    expect time_shown(ann) == "day 1 00:26"
+  })
+}
+
+test "setting the clock back doesn't hold up a season that's started afterwards" with scenarios {
+  with_server(() => {
+    (ann, bo) = (ahead_of_the_clock(), sign_up("bo"))
+    move_clock(-30s)
+    _ = ann.delete("/district")
+    for client in [ann, bo] { start_racing(client) }
+    wait(500ms)
+    for client in [ann, bo] { expect time_shown(client) == "day 1 00:12" }
+  })
+}
+
+test "a season stays over once an order has been refused for that" with scenarios {
+  with_server(() => {
+    ann = sign_up("ann")
+    start_racing(ann)
+    move_clock(1h)
+    expect skip(ann, 1).text_at("error") == "season_over"
+    move_clock(-1h)
+    expect skip(ann, 1).status() == 409 and time_shown(ann) == "day 15 00:00"
+  })
+}
+
+test "what was shown is kept without the disk" with scenarios {
+  with_server(() => {
+    ann = ahead_of_the_clock()
+    set_disk_fault(:full)
+    expect skip(ann, 1).status() == 507 and ann.delete("/district").status() == 507
+    expect time_shown(ann) == "day 1 00:24"
+
+    wait(2s)
+    expect time_shown(ann) == "day 1 00:48"
+    move_clock(-2s)
+    expect time_shown(ann) == "day 1 00:48"
   })
 }
 
