@@ -629,6 +629,116 @@ test "what was shown is kept without the disk" with scenarios {
   })
 }
 
+// A dispatcher's season, and the clock that it should keep. `model` is played only as far as they
+// have been shown. Real time is in ticks of 10 s, so that what the requests take doesn't count.
+data Player { client: TestClient, model: Model = Model(7), pace: Int = 0, clock_minute: Int = 0 }
+
+type Act =
+  | see_district
+  | see_report
+  | see_log
+  | see_map
+  | send_routes
+  | skip
+  | set_pace
+  | next_season
+  | repeat_old_requests
+
+fn Player.catch_up(edit self) { @model.run_until(@clock_minute) }
+
+// A repeat of either request, by its key, must leave the present season alone.
+fn restart_season(client: TestClient, key: Int) {
+  _ = client.with_header("idempotency-key", "give-up-{key}").delete("/district")
+  _ = client.with_header("idempotency-key", "start-{key}").post("/district", `{"seed":7}`)
+}
+
+fn Player.act(edit self, act: Act, step: Int, edit rng: random.Rng) {
+  if act is not :see_map | :next_season | :repeat_old_requests { @catch_up() }
+  is_over = @model.now == 20_160
+  var reply: Reply? = none
+  match act {
+    :see_district =>
+      expect @client.get("/district").body == json.encode(model_views.district(@model, @pace))
+    :see_report =>
+      expect @client.get("/district/report").body == json.encode(model_views.report(@model))
+    :see_log => expect read_log(@client, true) == model_views.log(@model, true)
+    :see_map => expect @client.get("/district/map").status() == 200
+    :send_routes => {
+      (tanker, routes) = @model.random_orders(edit rng)
+      reply = send_routes(@client, tanker, routes)
+      if not is_over { @model.leave_routes(tanker, routes) }
+    }
+    :skip => {
+      reply = skip(@client, 1)
+      if not is_over { @clock_minute += 60 }
+      @model.run_until(@model.now + 60)
+    }
+    :set_pace => {
+      pace = 6 * rng.below(4)
+      reply = @client.put("/district/clock", json.object().put("pace", pace).finish())
+      if pace != @pace and not is_over { (@pace, @clock_minute) = (pace, @model.now) }
+    }
+    :next_season => {
+      restart_season(@client, step)
+      self = Player { client: @client }
+    }
+    :repeat_old_requests => {
+      restart_season(@client, 0)
+      expect @client.post("/district", `{}`).status() == 409
+    }
+  }
+
+  answer = reply else return
+  if is_over {
+    expect answer.text_at("error") == "season_over"
+  } else {
+    expect answer.body == json.encode(model_views.district(@model, @pace))
+  }
+}
+
+test "however the machine's clock moves, each dispatcher's season goes on from what was shown" (
+  acts_seed: Int,
+) with scenarios {
+  with_server(() => {
+    var players = ["ann", "bo"].map(name => Player { client: dispatcher(name) })
+    var rng = random.new(acts_seed)
+    for edit player in players {
+      for act in [Act.next_season, :set_pace] { player.act(act, 0, edit rng) }
+    }
+
+    for step in 1..=40 {
+      // The clock steps by less than a minute, by hours, or by enough to end a season.
+      reach = rng.choice([0, 5, 5, 5, 5, 500, 500, 8_000]) else panic("no choices")
+      ticks = rng.between(-reach, reach)
+      move_clock(10s * ticks)
+      for edit player in players { player.clock_minute += ticks * player.pace / 6 }
+
+      act = rng.choice(Act.all) else panic("no acts")
+      players[rng.below(2)].act(act, step, edit rng)
+    }
+  })
+}
+
+test "looks and orders that race with a restless clock never go back" with scenarios {
+  with_server(() => {
+    ann = sign_up("ann")
+    start_racing(ann)
+
+    // Each reply's time, between when its request was sent and when it came.
+    calls = simulate(only: [], () => tasks.map_index(3, caller => [1s, -2s, 500ms].map(step => {
+      move_clock(step * (caller + 1))
+      sent = Clock.monotonic()
+      reply = if caller == 0 { send(ann, []) } else { ann.get(timed_paths[caller - 1]) }
+      (sent, reply.text_at("now"), Clock.monotonic())
+    }))).flat_map(own => own)
+
+    for (_, first, came) in calls {
+      for (sent, second, _) in calls { expect sent <= came or second >= first }
+      expect time_shown(ann) >= first
+    }
+  })
+}
+
 fn skip_hours(client: TestClient, hours: Int) -> Reply {
   body = json.object().put("hours", hours).finish()
   client.with_header("idempotency-key", "skip-{hours}").post("/district/skip", body)
