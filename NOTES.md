@@ -9,13 +9,11 @@ SPEC.md doesn't settle these. Each has the answer that the program gives today.
   milking, and it's recorded as lost. Until then a tanker that calls will take it, and spoil its load.
 - **How fast does time pass while a player is away?** At a pace that the player sets. They can also
   stop the clock, or skip ahead.
-- **Should a look be saved?** Today only an order is, so two faults can undo what a dispatcher with a
-  running clock was shown, against rule 5. One is setting the machine's clock back: at the top pace,
-  each second takes back 24 game minutes. The other is a disk that fails so badly that an order is
-  answered 503 `unsure` and can't be erased. Looks go on without that order, but after a restart it
-  may count from when it was sent. Saving each look would close both. Looks would then wait for the
-  disk and fail when it does, and a look while the machine's date is far ahead would end a season
-  for good.
+- **Does a repeated request count as showing an earlier time?** No. A write that repeats its
+  `Idempotency-Key` gets a copy of its first reply, with the time that that had, even if a later one
+  has been shown since. It changes nothing.
+- **Does a skip end the wait for a clock that was set back?** No. It moves the district and its clock
+  on together, so the clock has as far to catch up as before. A new pace does end the wait.
 - **How much may one dispatcher have kept for retries?** The replies to 100,000 orders a day, in
   memory. The largest is 84 KB, so one account can take over 8 GB. At half of the server's memory,
   everyone's new replies stop being kept, and a retry gets 409 `already_done`. A lower limit would
@@ -33,6 +31,8 @@ SPEC.md doesn't settle these. Each has the answer that the program gives today.
 6. Nobody else can see or change my district.
 7. An overdue trip is driven exactly once, unless I take it, or its day, out of my routes, or the
    season ends first.
+8. While the service is running, nothing that I've been shown is undone, whatever the machine's clock
+   does.
 
 ## Other rules
 - A season opens at 00:00 on day 1, with the milk of "day 0" in the farms' tanks. That milk and the
@@ -58,8 +58,14 @@ SPEC.md doesn't settle these. Each has the answer that the program gives today.
   fit. Tankers that join a queue in the same minute go in the order of their numbers.
 - A tanker that comes home empty doesn't queue, and that trip doesn't count toward its wash.
 - The dryer's stopped time includes both cleaning and waiting for milk.
-- A district's time passes while the server is down. If the machine's clock is set back, a district
-  goes back with it, but never to before its dispatcher's last order.
+- A district's time passes while the server is down.
+- If the machine's clock is set back, a district waits at the latest time that was shown for it, until
+  its clock catches up. An order takes effect at that time, and a skip or a new pace counts from it.
+  That holds back neither another dispatcher's district nor the same dispatcher's next season.
+- The district, the report, the log, an order's reply and the refusal `season_over` each count as
+  showing a time. The map and the other refusals don't.
+- Looks aren't saved, and work when the disk is full. After a restart, a district is held only at the
+  time of its last order.
 - A look or an order waits for any order of that dispatcher's that's still being saved, so that nothing
   is shown and then undone. One that has waited 20 seconds gets 503 `busy`, and changes nothing.
 - A dispatcher has one district at a time, and may have 16 requests open at once.

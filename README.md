@@ -76,6 +76,14 @@ A refusal has an `error` code and a `message`. A write that repeats an `Idempote
 its first reply again, or 409 `already_done` if the server was too short of memory to keep that.
 Either way it isn't done twice, so a skip is safe to retry for a day.
 
+## If the machine's clock is set back
+While the service keeps running, nothing that you've been shown is undone. Your district waits at the
+latest time that you were shown until its clock catches up, and an order takes effect at that time.
+So a look while the machine's date is far ahead can end a season, even if the date is then put right.
+
+**The limit is a restart.** Looks aren't saved, so they work when the disk is full. But a restart may
+undo what was only looked at, if the clock was set back or an order was answered 503 `unsure`.
+
 ## What's proved
 - Every liter milked is in a farm's tank, a tanker or the silo, or was processed, spilled, dumped or
   rejected. That holds after every minute, and of the season's figures in the report.
@@ -105,8 +113,7 @@ The rules about the queue and about restarting are proved for one minute's work.
 the dryer are worked in every minute is only tested.
 
 The proof about the past compares one save with the next, and only an order saves. That an order
-doesn't undo what you were shown since the last one is only tested. Setting the machine's clock
-back does undo that, and so can a restart after the disk has failed (see NOTES.md).
+doesn't undo what you were shown since the last one is only tested.
 
 ## What's only tested
 - Yields, driving, that a route which falls due is driven once, the order of the queues and of the

@@ -3,7 +3,7 @@ import error
 import server/http
 import server/private_rows { Private, Reader }
 import server/saved_state { Tx }
-import ./game { Game }
+import ./game { Game, SeasonTime }
 import ./state { State }
 
 // Who is asking. The field is private, so that handlers can't read a row themselves.
@@ -31,10 +31,19 @@ pub fn read_game(viewer: Viewer, stored: Private<Game>) -> Game? {
   stored.read(viewer.reader)
 }
 
-// The viewer's game as it stands at `now`. Fails with 404 if they haven't started a season.
-pub fn own_game(state: State, viewer: Viewer, now: Moment) -> Game {
-  stored = error.found(state.games.get(viewer.reader.owner))
-  var game = read_game(viewer, stored) else panic("a game is stored under its owner's id")
-  game.catch_up(now)
+fn saved_game(state: State, viewer: Viewer) -> Game? {
+  stored = try state.games.get(viewer.reader.owner)
+  read_game(viewer, stored) else panic("a game is stored under its owner's id")
+}
+
+// The time that the viewer's season has reached, or none if they haven't started one.
+pub fn own_time(state: State, viewer: Viewer, now: Moment, shown: SeasonTime?) -> SeasonTime? {
+  (try saved_game(state, viewer)).time_at(now, shown)
+}
+
+// The viewer's game, played on to any `time`. Fails with 404 if they haven't started a season.
+pub fn own_game(state: State, viewer: Viewer, time: SeasonTime?) -> Game {
+  var game = error.found(saved_game(state, viewer))
+  if time is some(reached) { game.catch_up(reached) }
   game
 }

@@ -8,11 +8,12 @@ import server/verbs { Verbs }
 import ./access
 import ./calendar
 import ./district { Seed }
-import ./game { Game, Pace }
+import ./game { Game, Pace, SeasonTime }
 import ./log_view { LogPage }
 import ./map_view
 import ./report { Report }
 import ./roster { Routes }
+import ./shown { LastShown }
 import ./state { database }
 import ./tankers { TankerNumber }
 import ./views { DistrictView }
@@ -32,12 +33,13 @@ pub fn add_routes(edit router: http.Router<Text>) {
 data NewSeason is Json { seed: Seed? }
 
 fn start_season(caller: SignedIn<Text>, request: Request, new: NewSeason) -> Response {
-  game = Game(new.seed else Random.below(1_000_000_000))
+  seed = new.seed else Random.below(1_000_000_000)
   database.write(request, caller, (state, tx) => {
     if state.games.has(tx.user_id) {
       fail error.conflict("you already have a district", code: "has_district")
     }
 
+    game = Game(seed, tx.new_id())
     state.games.insert(tx.user_id, Private(tx.user_id, game))
     Created(views.of_district(game)).respond()
   })
@@ -46,23 +48,41 @@ fn start_season(caller: SignedIn<Text>, request: Request, new: NewSeason) -> Res
 // An order takes effect from the time that it began, but reads don't see it until it's saved. One
 // that played past that time meanwhile would show things that the order then undid. So a
 // dispatcher's orders take turns with their reads of the clock.
-fn in_turn<R, E>(caller: SignedIn<Text>, work: fn() -> R fails E) -> R {
-  slots.run_when_free("district {caller.id}", () => 1, 20s, work)
-    else fail error.unavailable(code: "busy")
+//
+// `work` is given the machine's time, and the time that the caller's season has reached. If it
+// shows that without saving it, it has to call `note_shown`. Orders don't use `tx.now`, which
+// stands still when the machine's clock is set back a little, and so would disagree with looks.
+fn in_turn<R: Owned, E>(caller: SignedIn<Text>, work: fn(Moment, SeasonTime?) -> R fails E) -> R {
+  slots.run_when_free("district {caller.id}", () => 1, 20s, () => {
+    (now, shown) = (Clock.now(), LastShown.get(caller.id))
+    work(now, access.own_time(database.state(), access.viewer_for(caller), now, shown))
+  }) else fail error.unavailable(code: "busy")
+}
+
+fn note_shown(caller: SignedIn<Text>, time: SeasonTime?) {
+  if time is some(shown) { LastShown.put(caller.id, shown) }
 }
 
 // Reads the caller's game as it stands now.
 fn look<R: Copy + Owned>(caller: SignedIn<Text>, request: Request, view: pure fn(Game) -> R) -> R {
-  now = in_turn(caller, () => Clock.now())
-  database.read(request, state => view(access.own_game(state, access.viewer_for(caller), now)))
+  time = in_turn(caller, (_, reached) => {
+    note_shown(caller, reached)
+    copy reached
+  })
+
+  database.read(request, state => view(access.own_game(state, access.viewer_for(caller), time)))
 }
 
 fn show_district(caller: SignedIn<Text>, request: Request) -> DistrictView {
   look(caller, request, game => views.of_district(game))
 }
 
+// The map is the same at any time, so it doesn't count as showing one.
 fn show_map(caller: SignedIn<Text>, request: Request) -> Response {
-  http.text(200, look(caller, request, game => map_view.draw(game.district.farms)))
+  in_turn(caller, (_, _) => database.read(request, state => {
+    game = access.own_game(state, access.viewer_for(caller), none)
+    http.text(200, map_view.draw(game.district.farms))
+  }))
 }
 
 fn show_report(caller: SignedIn<Text>, request: Request) -> Report {
@@ -90,16 +110,22 @@ fn give_up_season(caller: SignedIn<Text>, request: Request) -> Response {
 
 // Every order that a dispatcher gives goes through here, and is answered with the district.
 fn give_order(caller: SignedIn<Text>, request: Request, order: fn(edit Game, Moment)) -> Response {
-  in_turn(caller, () => database.write(request, caller, (state, tx) => {
-    var game = access.own_game(state, access.writer_for(tx), tx.now)
-    if game.district.is_over() {
-      fail error.conflict("the season is over", code: "season_over")
-    }
+  in_turn(caller, (now, time) => {
+    database.write(request, caller, (state, tx) => {
+      var game = access.own_game(state, access.writer_for(tx), time)
+      if game.district.is_over() {
+        fail error.conflict("the season is over", code: "season_over")
+      }
 
-    order(edit game, tx.now)
-    state.games.put(tx.user_id, Private(tx.user_id, game))
-    http.json_of(200, views.of_district(game))
-  }))
+      order(edit game, now)
+      state.games.put(tx.user_id, Private(tx.user_id, game))
+      http.json_of(200, views.of_district(game))
+    }) catch refusal {
+      // This refusal tells the time, and saves nothing.
+      if refusal.code == "season_over" { note_shown(caller, time) }
+      fail refusal
+    }
+  })
 }
 
 data NewRoutes is Json { routes: Routes }

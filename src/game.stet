@@ -20,20 +20,38 @@ fn GameClock.reading(self, now: Moment) -> Minute {
   @minute + (@pace * (now - @set_at).ms()).floor_div(60_000)
 }
 
-pub type Game { pub readonly district: District, clock: GameClock }
+// A minute of the season that has this id.
+pub data SeasonTime { season: Text, minute: Minute }
+
+pub type Game {
+  pub readonly district: District,
+  clock: GameClock,
+  season: Text = "",  // tells it from its dispatcher's other seasons, even with the same seed
+}
+
 pub Game is store.Row
 pub Game is Equal
 
 // The clock starts out stopped, so that there's time to plan.
-pub fn Game.new(seed: Seed) -> Game {
-  Game { district: District(seed), clock: GameClock { pace: 0, minute: 0, set_at: Moment.epoch() } }
+pub fn Game.new(seed: Seed, take season: Text) -> Game {
+  clock = GameClock { pace: 0, minute: 0, set_at: Moment.epoch() }
+  Game { district: District(seed), clock, season }
 }
 
 pub fn Game.pace(self) -> Pace { @clock.pace }
 
-// Call this before showing the game or changing it. If the machine's clock has been set back, the
-// district waits for it.
-pub fn Game.catch_up(edit self, now: Moment) { @district.run_until(@clock.reading(now)) }
+// The time that the season has reached. If the machine's clock has been set back, it waits for that
+// at the time that was last saved or `shown`.
+pub fn Game.time_at(self, now: Moment, shown: SeasonTime?) -> SeasonTime {
+  var minute = max(@clock.reading(now), @district.now)
+  if shown is some(time) and time.season == @season { minute = max(minute, time.minute) }
+  SeasonTime { season: @season, minute }
+}
+
+// Call this before showing the game or changing it. Another season's time has no effect.
+pub fn Game.catch_up(edit self, time: SeasonTime) {
+  if time.season == @season { @district.run_until(time.minute) }
+}
 
 pub fn Game.set_pace(edit self, pace: Pace, now: Moment) {
   if pace != @clock.pace {

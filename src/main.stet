@@ -14,6 +14,7 @@ import ./access
 import ./accounts
 import ./api
 import ./privacy
+import ./shown { LastShown, ShownTimes }
 import ./state { database }
 
 // A saved district can only be read for its owner. That takes this claim and those in access.stet.
@@ -40,7 +41,7 @@ fn main() {
 
   // Check the settings first, since opening the data may upgrade it, and that can't be undone.
   http_config.validate(host)
-  with saved_state.Store = database.open() {
+  with saved_state.Store = database.open(), LastShown = ShownTimes() {
     // Up to four cores serve requests. They share what's provided above, and each has its own
     // copy of anything that's created inside this call.
     cores.each(config.core_count(port), _ => {

@@ -557,6 +557,7 @@ test "a district waits at the time that was shown until the machine's clock catc
   with_server(() => {
     ann = sign_up("ann")
     start_racing(ann)
+    started = Clock.monotonic()
     wait(1s)
     shown = timed_paths.map(path => ann.get(path).body)
     expect time_shown(ann) == "day 1 00:24" and departures(ann)[0].starts_with("day 1 00:10")
@@ -567,7 +568,9 @@ test "a district waits at the time that was shown until the machine's clock catc
     recalled = send(ann, [])
     expect recalled.text_at("now") == "day 1 00:24"
     expect recalled.text_at("tankers.0.doing.what") == "driving_to_farm"
-    wait(2s)
+
+    // That's two seconds after the step, counting the time that the requests took.
+    wait(started + 3s - Clock.monotonic())
     expect time_shown(ann) == "day 1 00:48"
   })
 }
@@ -615,6 +618,30 @@ test "a season stays over once an order has been refused for that" with scenario
   })
 }
 
+test "what was shown outlasts a refusal to delete the account" with scenarios {
+  with_server(() => {
+    ann = sign_up("ann")
+    wait(day)
+    start_racing(ann)
+    wait(1s)
+    expect time_shown(ann) == "day 1 00:24"
+    move_clock(-1s)
+    expect ann.delete("/me").status() == 403 and time_shown(ann) == "day 1 00:24"
+  })
+}
+
+test "a restart forgets what was only looked at, and keeps the time of the last order"
+    with scenarios {
+  with_server(() => {
+    (ann, is_ordered) = (ahead_of_the_clock(), each(false, true))
+    if is_ordered { _ = send(ann, []) }
+    move_clock(-1m)
+    kill()
+    start([])
+    expect time_shown(ann) == if is_ordered { "day 1 00:24" } else { "day 1 00:00" }
+  })
+}
+
 test "what was shown is kept without the disk" with scenarios {
   with_server(() => {
     ann = ahead_of_the_clock()
@@ -631,7 +658,21 @@ test "what was shown is kept without the disk" with scenarios {
 
 // A dispatcher's season, and the clock that it should keep. `model` is played only as far as they
 // have been shown. Real time is in ticks of 10 s, so that what the requests take doesn't count.
-data Player { client: TestClient, model: Model = Model(7), pace: Int = 0, clock_minute: Int = 0 }
+data Player {
+  client: TestClient,
+  model: Model = Model(7),
+  pace: Int = 0,
+  clock_minute: Int = 0,
+  key: Int = 0,       // of the requests that started this season
+  key_age: Int? = 0,  // none once the machine's clock has made that a day, when keys lapse
+}
+
+fn Player.move_clock(edit self, ticks: Int) {
+  @clock_minute += ticks * @pace / 6
+  if @key_age is some(age) {
+    @key_age = if age + ticks < 8_639 { age + ticks } else { none }
+  }
+}
 
 type Act =
   | see_district
@@ -644,8 +685,6 @@ type Act =
   | next_season
   | repeat_old_requests
 
-fn Player.catch_up(edit self) { @model.run_until(@clock_minute) }
-
 // A repeat of either request, by its key, must leave the present season alone.
 fn restart_season(client: TestClient, key: Int) {
   _ = client.with_header("idempotency-key", "give-up-{key}").delete("/district")
@@ -653,7 +692,7 @@ fn restart_season(client: TestClient, key: Int) {
 }
 
 fn Player.act(edit self, act: Act, step: Int, edit rng: random.Rng) {
-  if act is not :see_map | :next_season | :repeat_old_requests { @catch_up() }
+  if act is not :see_map | :next_season | :repeat_old_requests { @model.run_until(@clock_minute) }
   is_over = @model.now == 20_160
   var reply: Reply? = none
   match act {
@@ -680,10 +719,10 @@ fn Player.act(edit self, act: Act, step: Int, edit rng: random.Rng) {
     }
     :next_season => {
       restart_season(@client, step)
-      self = Player { client: @client }
+      self = Player { client: @client, key: step }
     }
     :repeat_old_requests => {
-      restart_season(@client, 0)
+      if @key_age is not none { restart_season(@client, @key) }
       expect @client.post("/district", `{}`).status() == 409
     }
   }
@@ -711,7 +750,7 @@ test "however the machine's clock moves, each dispatcher's season goes on from w
       reach = rng.choice([0, 5, 5, 5, 5, 500, 500, 8_000]) else panic("no choices")
       ticks = rng.between(-reach, reach)
       move_clock(10s * ticks)
-      for edit player in players { player.clock_minute += ticks * player.pace / 6 }
+      for edit player in players { player.move_clock(ticks) }
 
       act = rng.choice(Act.all) else panic("no acts")
       players[rng.below(2)].act(act, step, edit rng)

@@ -3,34 +3,36 @@
 import error
 import server/private_rows { Private }
 import ./access { Viewer }
-import ./game { Game }
+import ./game { Game, SeasonTime }
 import ./state { State }
 
-type Outcome = shown(Game) | refused(error.Error)
+type Outcome = shown(SeasonTime?, Game) | refused(error.Error)
 
-fn outcome(state: State, viewer: Viewer, now: Moment) -> Outcome {
-  :shown(access.own_game(state, viewer, now) catch refusal { return :refused(refusal) })
+fn outcome(state: State, viewer: Viewer, now: Moment, shown: SeasonTime?) -> Outcome {
+  time = access.own_time(state, viewer, now, shown)
+  :shown(time, access.own_game(state, viewer, time) catch refusal { return :refused(refusal) })
 }
 
-// Every look and every order starts from `own_game`. Whether someone else starts, changes or gives
-// up a district, that returns the same game, or the same refusal.
+// Every look and every order starts from `own_time` and `own_game`. Whether someone else starts,
+// changes or gives up a district, those return the same time and game, or the same refusal.
 pub fn other_districts_stay_hidden(
   edit state: State,
   viewer: Viewer,
   now: Moment,
+  shown: SeasonTime?,
   other_id: Str,
   other_game: Private<Game>?,
 ) -> ProofOnly<Bool> fails nothing {
   claim result
 
   if other_id == viewer.id() { return proof_only(true) }
-  before = outcome(state, viewer, now)
+  before = outcome(state, viewer, now, shown)
   if other_game is some(stored) {
     state.games.put(other_id, stored)
   } else {
     state.games.remove(other_id)
   }
 
-  after = outcome(state, viewer, now)
+  after = outcome(state, viewer, now, shown)
   proof_only(identical(before, after))
 }

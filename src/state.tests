@@ -11,7 +11,9 @@ fn is_allowed(user_id: Str, make_edit: fn(edit State)) -> Bool {
   tx.broken_rule is none
 }
 
-fn give_district(edit state: State, owner: Str) { state.games.put(owner, Private(owner, Game(1))) }
+fn give_district(edit state: State, owner: Str) {
+  state.games.put(owner, Private(owner, Game(1, "first")))
+}
 
 test "a dispatcher can change only their own district" {
   expect is_allowed("ann", state => state.games.remove("ann"))
@@ -21,16 +23,18 @@ test "a dispatcher can change only their own district" {
 
 test "a district belongs to whoever started it" {
   expect is_allowed("bo", state => give_district(edit state, "bo"))
-  expect not is_allowed("bo", state => state.games.put("bo", Private("ann", Game(1))))
+  expect not is_allowed("bo", state => state.games.put("bo", Private("ann", Game(1, "first"))))
 }
 
 test "what has happened in a district stays as it was" {
-  var before = State {}, game = Game(1)
+  var before = State {}, game = Game(1, "first")
   game.skip(60)
   before.games.put("ann", Private("ann", game))
 
   (seed, minutes, is_fair) = each((1, 60, true), (1, 6_000, true), (1, 59, false), (2, 60, false))
-  var after = copy before, tx = saved_state.fake_tx("ann", Moment.epoch()), next = Game(seed)
+  var after = copy before
+  var tx = saved_state.fake_tx("ann", Moment.epoch())
+  var next = Game(seed, "first")
   next.skip(minutes)
   after.games.put("ann", Private("ann", next))
   saved_state.run_rules(before, after, edit tx)

@@ -6,7 +6,7 @@ import ./model_views
 import ./report
 
 test "a farm that will lose milk at the milking that's about to happen says so" {
-  var game = Game(7)
+  var game = Game(7, "first")
   game.skip(16 * 60)
   expect of_district(game).farms[0].loses_milk_at == "day 1 16:00"
   game.skip(1)
@@ -25,7 +25,7 @@ fn next_look(model: Model, edit rng: random.Rng) -> Int {
 }
 
 test "the district, the report and the log show what the model has" (seed: Seed, orders_seed: Int) {
-  var game = Game(seed), model = Model(seed), rng = random.new(orders_seed)
+  var game = Game(seed, "first"), model = Model(seed), rng = random.new(orders_seed)
   while not game.district.is_over() {
     (tanker, routes) = model.random_orders(edit rng)
     game.leave_routes(tanker, routes)
@@ -47,7 +47,7 @@ test "the district, the report and the log show what the model has" (seed: Seed,
 test "an overworked tanker keeps, drops and drives the trips that the model does" (
   orders_seed: Int,
 ) {
-  var game = Game(7), model = Model(7), rng = random.new(orders_seed)
+  var game = Game(7, "first"), model = Model(7), rng = random.new(orders_seed)
   while not game.district.is_over() {
     routes = model.random_backlog(edit rng)
     game.leave_routes(1, routes)
