@@ -97,7 +97,11 @@ undo what was only looked at, if the clock was set back or an order was answered
 - At a milking, a farmer dumps the tank if it's too old, and only then. Only a full tank spills.
 - A dryer that empties the silo stops for a full 4 hours, and processes nothing in that time. In no
   season does it restart sooner. It restarts once it's clean and has 2 hours' milk.
+- A trip that falls due joins its tanker's overdue trips, moves none of them, and is never among them
+  twice. New routes keep it if they list it on a day on which it's recorded as having fallen due.
 - A district comes out the same whether it's played to a given minute at once or with stops.
+- Given the time that a season was last shown at, a look plays on from what was shown then, whatever
+  the machine's clock reads. Another season's time never moves it.
 - No request changes a saved district's past, short of giving it up. Its time doesn't go back, its
   log's entries and closed days stay as they are, no total falls, and nothing is added for an earlier
   time. Every save checks this too.
@@ -112,8 +116,12 @@ say nothing of how a district is turned into a reply, or of how long that takes.
 The rules about the queue and about restarting are proved for one minute's work. That the queue and
 the dryer are worked in every minute is only tested.
 
-The proof about the past compares one save with the next, and only an order saves. That an order
-doesn't undo what you were shown since the last one is only tested.
+The rules about overdue trips are proved for one order or one minute. That such a trip is then
+driven, that it's cancelled when it should be, and that old districts' trips are carried over, are
+only tested.
+
+The proof about the past compares one save with the next, and only an order saves. That the server
+remembers each time that it shows, and starts every later look and order from it, is only tested.
 
 ## What's only tested
 - Yields, driving, that a route which falls due is driven once, the order of the queues and of the
@@ -121,7 +129,7 @@ doesn't undo what you were shown since the last one is only tested.
   alone, and the game has to match its log entry for entry. It takes the invented farms as given.
 - What's shown. Each field of the district and the report is compared with the model, and so are the
   time and kind of each log entry. The log's sentences and the map have tests of their own.
-- The clock, crashes and disk faults, and that simultaneous requests are answered as if they had
-  come one at a time.
+- The clock, including steps either way in the machine's, crashes and disk faults, and that
+  simultaneous requests are answered as if they had come one at a time.
 - That no route's reply, including those for joining and logging in, tells an outsider about your
   district.

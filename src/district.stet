@@ -164,13 +164,13 @@ fn District.a_minute_later(self) -> District? {
   later
 }
 
-spec fn District.played_until(self, minute: Int) -> District? {
+pub spec fn District.played_until(self, minute: Int) -> District? {
   decreases minute - @now
 
   if minute <= @now { self } else { (try @played_until(minute - 1)).a_minute_later() }
 }
 
-proof fn plays_on_from(start: District, stop: District, minute: Int) {
+pub proof fn plays_on_from(start: District, stop: District, minute: Int) {
   require start.now <= stop.now <= minute and start.played_until(stop.now) == some(stop)
   decreases minute - stop.now
   claim stop.played_until(minute) == start.played_until(minute)

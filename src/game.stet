@@ -43,6 +43,11 @@ pub fn Game.pace(self) -> Pace { @clock.pace }
 // The time that the season has reached. If the machine's clock has been set back, it waits for that
 // at the time that was last saved or `shown`.
 pub fn Game.time_at(self, now: Moment, shown: SeasonTime?) -> SeasonTime {
+  // Nothing but the clock, a save or a look at this very season can have moved it on.
+  claim result.season == @season
+  claim result.minute >= @clock.reading(now)
+  claim result.minute == @clock.reading(now) or result.minute == @district.now or result == shown
+
   var minute = max(@clock.reading(now), @district.now)
   if shown is some(time) and time.season == @season { minute = max(minute, time.minute) }
   SeasonTime { season: @season, minute }
@@ -66,4 +71,21 @@ pub fn Game.skip(edit self, minutes: Size) {
 
 pub fn Game.leave_routes(edit self, tanker: TankerNumber, take routes: Routes) {
   @district.leave_routes(tanker, routes)
+}
+
+// Whatever the machine's clock reads for two looks, the second is the first played on.
+// Nothing calls this.
+pub fn shown_is_kept(saved: Game, first: SeasonTime, now: Moment) -> Bool {
+  require first.season == saved.season
+  claim result
+
+  var shown = copy saved, later = copy saved
+  shown.catch_up(first)
+  second = saved.time_at(now, first)
+  later.catch_up(second)
+
+  var played_on = copy shown
+  played_on.catch_up(second)
+  proof district.plays_on_from(saved.district, shown.district, later.district.now)
+  later.district == played_on.district and played_on.district.follows(shown.district)
 }

@@ -46,13 +46,52 @@ pub Roster is Equal
 
 pub fn Roster.new() -> Roster { Roster {} }
 
+// These three are only for proofs, and share no code with the roster.
+spec fn go_alike(one: Route, other: Route) -> Bool {
+  one.leaves == other.leaves and one.farms == other.farms
+}
+
+spec fn is_timetabled(route: Route, minute: Int) -> Bool {
+  minute.floor_mod(24 * 60) == route.leaves.minutes and match route.days {
+    some(days) => any day in days { day == minute.floor_div(24 * 60) + 1 }
+    none => true
+  }
+}
+
+spec fn has_no_trip_twice(overdue: [OverdueTrip]) -> Bool {
+  every i, trip in overdue {
+    every j in 0..i { not go_alike(overdue[j].route, trip.route) }
+  }
+}
+
 // An overdue trip keeps its turn if the new routes have it on any day on which it fell due.
 pub fn Roster.replace_routes(edit self, take routes: Routes) {
+  claim if has_no_trip_twice(old @overdue) { has_no_trip_twice(@overdue) }
+
+  // No trip is lost unless it, or its day, is taken out of the routes.
+  claim every trip in old @overdue {
+    every route in @routes {
+      if go_alike(route, trip.route) and trip.fell_due.any(minute => is_timetabled(route, minute)) {
+        @overdue.has(trip)
+      }
+    }
+  }
+
   @overdue.retain(trip => routes.any(route => trip.is_kept_by(route)))
   @routes = routes
 }
 
 pub fn Roster.note_due_routes(edit self, now: Minute) {
+  claim if has_no_trip_twice(old @overdue) { has_no_trip_twice(@overdue) }
+
+  // The trips that were waiting keep their places, and each that falls due is in the queue.
+  claim every i, trip in old @overdue { @overdue.get(i)?.route == trip.route }
+  claim every route in @routes {
+    if is_timetabled(route, now) {
+      any trip in @overdue { go_alike(route, trip.route) and trip.fell_due.has(now) }
+    }
+  }
+
   for route in @routes {
     if route.falls_due(now) { queue(edit @overdue, route, now) }
   }
