@@ -1,24 +1,12 @@
 # Notes
 
 ## Open questions
-SPEC.md doesn't settle these. Each has the answer that the program gives today.
-- **Does milk go on aging in the silo?** No. The age limit applies until the plant takes a load.
-  A silo that feeds a dryer without a break is never empty, so by the rule for mixed loads all of
-  its milk would soon be too old.
-- **What happens to milk that passes the limit on the farm?** The farmer dumps it at the next
-  milking, and it's recorded as lost. Until then a tanker that calls will take it, and spoil its load.
-- **How fast does time pass while a player is away?** At a pace that the player sets. They can also
-  stop the clock, or skip ahead.
+Neither SPEC.md nor a ticket settles these. Each has the answer that the program gives today.
 - **Does a repeated request count as showing an earlier time?** No. A write that repeats its
   `Idempotency-Key` gets a copy of its first reply, with the time that that had, even if a later one
   has been shown since. It changes nothing.
 - **Does a skip end the wait for a clock that was set back?** No. It moves the district and its clock
   on together, so the clock has as far to catch up as before. A new pace does end the wait.
-- **How much may one dispatcher have kept for retries?** The replies to 100,000 orders a day, in
-  memory. The largest is 84 KB, so one account can take over 8 GB. At half of the server's memory,
-  everyone's new replies stop being kept, and a retry gets 409 `already_done`. A lower limit would
-  refuse a busy script's orders, and keeping only small replies would give that 409 to anyone with
-  many routes.
 
 ## Rules that must always hold
 1. Every liter is in a tank, processed or recorded as lost.
@@ -53,12 +41,16 @@ SPEC.md doesn't settle these. Each has the answer that the program gives today.
 - A district that was saved at version 1 plays by these rules from its last order on. Its overdue
   trips stay overdue, and count as having fallen due on each of their days whose leaving time was
   before that order. Two that are the same trip become one, in the place of the first.
+- Milk doesn't age in the silo. The age limit applies until the plant takes a load.
+- A farmer dumps milk that has passed the limit at the next milking, and it's recorded as lost. Until
+  then a tanker that calls will take it, and spoil its load.
 - Milk that's exactly 48 hours old is still good. What a full tanker leaves behind keeps its age.
 - A load goes into the silo as its unloading begins. The whole queue waits behind a load that doesn't
   fit. Tankers that join a queue in the same minute go in the order of their numbers.
 - A tanker that comes home empty doesn't queue, and that trip doesn't count toward its wash.
 - The dryer's stopped time includes both cleaning and waiting for milk.
-- A district's time passes while the server is down.
+- Players set the pace, and can also stop the clock or skip ahead. A district's time passes while the
+  server is down.
 - If the machine's clock is set back, a district waits at the latest time that was shown for it, until
   its clock catches up. An order takes effect at that time, and a skip or a new pace counts from it.
   That holds back neither another dispatcher's district nor the same dispatcher's next season.
@@ -68,4 +60,6 @@ SPEC.md doesn't settle these. Each has the answer that the program gives today.
   time of its last order.
 - A look or an order waits for any order of that dispatcher's that's still being saved, so that nothing
   is shown and then undone. One that has waited 20 seconds gets 503 `busy`, and changes nothing.
+- A dispatcher may have the replies to 100,000 writes a day kept for retries, whatever their size.
+  They're in memory, and the largest is 84 KB, so one account can take over 8 GB.
 - A dispatcher has one district at a time, and may have 16 requests open at once.

@@ -72,9 +72,14 @@ minutes after logging in, that needs the `password` again.
 | `GET /district/log` | Lists what happened, oldest first. It takes `only_trouble=true`, a `limit`, and `from`, which is an earlier reply's `next` |
 | `DELETE /district` | Gives up the season, so that you can start another |
 
-A refusal has an `error` code and a `message`. A write that repeats an `Idempotency-Key` header gets
-its first reply again, or 409 `already_done` if the server was too short of memory to keep that.
-Either way it isn't done twice, so a skip is safe to retry for a day.
+A refusal has an `error` code and a `message`. A request's body may have 65,536 bytes at most, and a
+larger one gets 413. The largest roster fits if it isn't deeply indented.
+
+A write that repeats an `Idempotency-Key` header gets its first reply again, with the time that that
+showed. It isn't done twice, so a skip is safe to retry for a day, by the machine's clock. Each
+dispatcher may use 100,000 keys in a day, and after that a new one gets 429 `too_many`. The replies
+are kept in memory. Once half of the server's is in use, nobody's new replies are kept unless they're
+small, and a retry gets 409 `already_done`.
 
 ## If the machine's clock is set back
 While the service keeps running, nothing that you've been shown is undone. Your district waits at the

@@ -281,6 +281,19 @@ test "a route that can't be driven is refused" with scenarios {
   })
 }
 
+test "a request's body may have 65,536 bytes, and no more" with scenarios {
+  with_server(() => {
+    ann = dispatcher("ann")
+    (method, path, body) = each(
+      ("PUT", "/district/tankers/1/routes", `{"routes":[]}`),
+      ("POST", "/login", `{"name":"ann","password":"ann password"}`),
+    )
+
+    expect ann.call(method, path, body.pad_end(65_536)).status() == 200
+    expect ann.call(method, path, body.pad_end(65_537)).status() == 413
+  })
+}
+
 test "the district runs on while its dispatcher is away, and while the server is down"
     with scenarios {
   with_server(() => {
