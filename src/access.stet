@@ -25,25 +25,27 @@ pub fn writer_for(tx: Tx) -> Viewer {
 }
 
 // Returns none if it's someone else's.
-pub fn read_game(viewer: Viewer, stored: Private<Game>) -> Game? {
+pub fn read_game(viewer: Viewer, stored: Private<Game>) -> read Game? {
   claim if result is not none { stored.owner == viewer.reader.owner }
 
   stored.read(viewer.reader)
 }
 
-fn saved_game(state: State, viewer: Viewer) -> Game? {
-  stored = try state.games.get(viewer.reader.owner)
-  read_game(viewer, stored) else panic("a game is stored under its owner's id")
+// Returns none if the viewer hasn't started a season.
+fn from_saved_game<R: Owned>(state: State, viewer: Viewer, pick: fn(Game) -> R) -> R? {
+  state.games.read(viewer.reader.owner, stored => {
+    pick(read_game(viewer, stored) else panic("a game is stored under its owner's id"))
+  })
 }
 
 // The time that the viewer's season has reached, or none if they haven't started one.
 pub fn own_time(state: State, viewer: Viewer, now: Moment, shown: SeasonTime?) -> SeasonTime? {
-  (try saved_game(state, viewer)).time_at(now, shown)
+  from_saved_game(state, viewer, game => game.time_at(now, shown))
 }
 
 // The viewer's game, played on to any `time`. Fails with 404 if they haven't started a season.
 pub fn own_game(state: State, viewer: Viewer, time: SeasonTime?) -> Game {
-  var game = error.found(saved_game(state, viewer))
+  var game = error.found(from_saved_game(state, viewer, saved => copy saved))
   if time is some(reached) { game.catch_up(reached) }
   game
 }
