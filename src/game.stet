@@ -55,6 +55,12 @@ pub fn Game.time_at(self, now: Moment, shown: SeasonTime?) -> SeasonTime {
 
 // Call this before showing the game or changing it. Another season's time has no effect.
 pub fn Game.catch_up(edit self, time: SeasonTime) {
+  claim if time.season == @season {
+    @district.now == max(old @district.now, min(time.minute, calendar.season_end))
+  } else {
+    self == old self
+  }
+
   if time.season == @season { @district.run_until(time.minute) }
 }
 
