@@ -1,12 +1,10 @@
 # Notes
 
 ## Open questions
-Neither SPEC.md nor a ticket settles these. Each has the answer that the program gives today.
-- **Does a repeated request count as showing an earlier time?** No. A write that repeats its
-  `Idempotency-Key` gets a copy of its first reply, with the time that that had, even if a later one
-  has been shown since. It changes nothing.
-- **Does a skip end the wait for a clock that was set back?** No. It moves the district and its clock
-  on together, so the clock has as far to catch up as before. A new pace does end the wait.
+Neither SPEC.md nor a ticket settles this. It has the answer that the program gives today.
+- **When was a trip `due`, if it has been overdue since a save at version 1?** That version didn't
+  record when a wait began. A forecast gives the earliest time that the trip counts as having fallen
+  due, by the rule below, and that may be before its wait really began.
 
 ## Rules that must always hold
 1. Every liter is in a tank, processed or recorded as lost.
@@ -21,6 +19,10 @@ Neither SPEC.md nor a ticket settles these. Each has the answer that the program
    season ends first.
 8. While the service is running, nothing that I've been shown is undone, whatever the machine's clock
    does.
+9. A forecast comes true. If I adopt its plan at its `from`, and give no other routes, I get exactly
+   what it showed.
+10. Asking for a forecast changes nothing in my season, and nobody else can forecast my district.
+11. A plan is adopted whole or not at all, even across a crash.
 
 ## Other rules
 - A season opens at 00:00 on day 1, with the milk of "day 0" in the farms' tanks. That milk and the
@@ -41,6 +43,17 @@ Neither SPEC.md nor a ticket settles these. Each has the answer that the program
 - A district that was saved at version 1 plays by these rules from its last order on. Its overdue
   trips stay overdue, and count as having fallen due on each of their days whose leaving time was
   before that order. Two that are the same trip become one, in the place of the first.
+- A plan gives each tanker that it lists new routes, by the rules above, all at one minute. An overdue
+  trip never moves to another tanker. A plan that lists none is still an order, and is saved.
+- Wherever routes are sent, a `km` may be any whole number that fits in 64 bits, and is ignored.
+- A forecast's `cancels` go by tanker, and then in the order of its `overdue`, which is earliest first.
+- A forecast stops as `until` begins. A trip that would set out in that minute isn't listed, and a
+  call, a return or an unloading in that minute hasn't come. A dryer that runs empty at `until` is in
+  its `trouble`, and one that did so at `from` isn't, since the log already has that.
+- A trip's `due` is when it first fell due during its wait, even if the plan no longer lists that day.
+- A farm is in `spoiled_by` if the tanker took some milk there, and the oldest in its tank at that call
+  was past the limit when the load was refused.
+- A forecast or a plan that's malformed gets 400, even with no district or after the season's end.
 - Milk doesn't age in the silo. The age limit applies until the plant takes a load.
 - A farmer dumps milk that has passed the limit at the next milking, and it's recorded as lost. Until
   then a tanker that calls will take it, and spoil its load.
@@ -54,10 +67,16 @@ Neither SPEC.md nor a ticket settles these. Each has the answer that the program
 - If the machine's clock is set back, a district waits at the latest time that was shown for it, until
   its clock catches up. An order takes effect at that time, and a skip or a new pace counts from it.
   That holds back neither another dispatcher's district nor the same dispatcher's next season.
+- A skip doesn't end that wait. It moves the district and its clock on together, so the clock has as
+  far to catch up as before. A new pace does end it.
 - The district, the report, the log, an order's reply and the refusal `season_over` each count as
-  showing a time. The map and the other refusals don't.
-- Looks aren't saved, and work when the disk is full. After a restart, a district is held only at the
-  time of its last order.
+  showing a time. A forecast counts as showing its `from`, and never its `until`. The map and the other
+  refusals don't count.
+- A write that repeats its `Idempotency-Key` gets a copy of its first reply, with the time that that
+  had, even if a later one has been shown since. That doesn't count as showing an earlier time, and
+  changes nothing.
+- Looks, which include forecasts, aren't saved, work when the disk is full, and ignore any
+  `Idempotency-Key`. After a restart, a district is held only at the time of its last order.
 - A look or an order waits for any order of that dispatcher's that's still being saved, so that nothing
   is shown and then undone. One that has waited 20 seconds gets 503 `busy`, and changes nothing.
 - A dispatcher may have the replies to 100,000 writes a day kept for retries, whatever their size.
