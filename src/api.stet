@@ -12,7 +12,7 @@ import ./game { Game, Pace, SeasonTime }
 import ./log_view { LogPage }
 import ./map_view
 import ./report { Report }
-import ./roster { Routes }
+import ./sent { SentRoutes }
 import ./shown { LastShown }
 import ./state { database }
 import ./tankers { TankerNumber }
@@ -128,7 +128,7 @@ fn give_order(caller: SignedIn<Text>, request: Request, order: fn(edit Game, Mom
   })
 }
 
-data NewRoutes is Json { routes: Routes }
+data NewRoutes is Json { routes: SentRoutes }
 
 fn leave_routes(
   caller: SignedIn<Text>,
@@ -136,7 +136,7 @@ fn leave_routes(
   tanker: TankerNumber,
   new: NewRoutes,
 ) -> Response {
-  give_order(caller, request, (game, _) => game.leave_routes(tanker, new.routes))
+  give_order(caller, request, (game, _) => game.leave_routes(tanker, sent.routes(new.routes)))
 }
 
 type Hours = Int where 1 <= it <= calendar.season_days * 24

@@ -115,6 +115,21 @@ test "a tanker's routes are saved, and replace its old ones" with scenarios {
   })
 }
 
+test "routes can be sent back as they were shown, and their km is ignored" with scenarios {
+  with_server(() => {
+    ann = dispatcher("ann")
+    shown = leave_routes(ann, 1, `{"leaves":"06:30","farms":[1],"days":[2,4]}`)
+    route = shown.json_at("tankers.0.routes.0")
+    for km in ["44", "0", "-1", "9000000000"] {
+      expect leave_routes(ann, 1, route.replace("44", km)).body == shown.body
+    }
+
+    for km in ["44.5", `"44"`, "null", `44,"miles":27`] {
+      expect leave_routes(ann, 1, route.replace("44", km)).status() == 400
+    }
+  })
+}
+
 test "a trip that's under way is finished, even if its route is taken away" with scenarios {
   with_server(() => {
     ann = dispatcher("ann")
@@ -278,6 +293,14 @@ test "a route that can't be driven is refused" with scenarios {
     ] {
       expect leave_routes(ann, 1, route).status() == 400
     }
+  })
+}
+
+test "a tanker may have 112 routes, and no more" with scenarios {
+  with_server(() => {
+    ann = dispatcher("ann")
+    expect send(ann, List.filled(112, Text(route_a))).int_at("tankers.0.routes.size") == 112
+    expect send(ann, List.filled(113, Text(route_a))).status() == 400
   })
 }
 
