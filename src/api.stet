@@ -12,7 +12,7 @@ import ./game { Game, Pace, SeasonTime }
 import ./log_view { LogPage }
 import ./map_view
 import ./report { Report }
-import ./sent { SentRoutes }
+import ./sent { SentPlan, SentRoutes }
 import ./shown { LastShown }
 import ./state { database }
 import ./tankers { TankerNumber }
@@ -26,6 +26,7 @@ pub fn add_routes(edit router: http.Router<Text>) {
   router.read("GET /district/log", show_log)
   router.write("DELETE /district", give_up_season)
   router.write("PUT /district/tankers/:tanker/routes", leave_routes)
+  router.write("PUT /district/routes", adopt_plan)
   router.write("PUT /district/clock", set_clock)
   router.write("POST /district/skip", skip_ahead)
 }
@@ -137,6 +138,12 @@ fn leave_routes(
   new: NewRoutes,
 ) -> Response {
   give_order(caller, request, (game, _) => game.leave_routes(tanker, sent.routes(new.routes)))
+}
+
+data NewPlan is Json { tankers: SentPlan }
+
+fn adopt_plan(caller: SignedIn<Text>, request: Request, new: NewPlan) -> Response {
+  give_order(caller, request, (game, _) => game.adopt(sent.plan(new.tankers)))
 }
 
 type Hours = Int where 1 <= it <= calendar.season_days * 24

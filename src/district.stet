@@ -121,6 +121,14 @@ pub fn District.leave_routes(edit self, tanker: TankerNumber, take routes: Route
   @tankers[tanker - 1].roster.replace_routes(routes)
 }
 
+// New routes for some of the tankers.
+pub type Plan = List<TankerRoutes>
+pub data TankerRoutes { number: TankerNumber, routes: Routes }
+
+pub fn District.adopt(edit self, plan: Plan) {
+  for tanker in plan { @leave_routes(tanker.number, tanker.routes) }
+}
+
 // Plays on to `target`, or to the end of the season. Time never goes back.
 pub fn District.run_until(edit self, target: Minute) {
   claim @now == max(old @now, min(target, season_end))

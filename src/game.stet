@@ -5,7 +5,7 @@
 // have.
 import server/store
 import ./calendar { Minute }
-import ./district { District, Seed }
+import ./district { District, Plan, Seed }
 import ./roster { Routes }
 import ./tankers { TankerNumber }
 
@@ -78,6 +78,8 @@ pub fn Game.skip(edit self, minutes: Size) {
 pub fn Game.leave_routes(edit self, tanker: TankerNumber, take routes: Routes) {
   @district.leave_routes(tanker, routes)
 }
+
+pub fn Game.adopt(edit self, plan: Plan) { @district.adopt(plan) }
 
 // Whatever the machine's clock reads for two looks, the second is the first played on.
 // Nothing calls this.

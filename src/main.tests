@@ -375,6 +375,102 @@ test "a dispatcher comes back to distance driven, milk rejected and the dryer's 
   })
 }
 
+// A plan's `tankers`, from each tanker's number and routes.
+fn plan_of(tankers: [(Int, List<Text>)]) -> Text {
+  listed =
+    tankers.map(((number, routes)) => { "\{\"number\":{number},\"routes\":[{routes.join(",")}]}" })
+
+  "[{listed.join(",")}]"
+}
+
+fn adopt(client: TestClient, plan: Str) -> Reply {
+  client.put("/district/routes", "\{\"tankers\":{plan}}")
+}
+
+fn route_counts(shown: Reply) -> List<Int> {
+  List.filled_by(3, index => shown.int_at("tankers.{index}.routes.size"))
+}
+
+test "a plan replaces the routes of the tankers that it lists, and no others" with scenarios {
+  with_server(() => {
+    ann = dispatcher("ann")
+    adopted =
+      adopt(ann, plan_of([(1, [route_a.replace("}", `,"km":1}`)]), (2, [route_b("[1,3]")])]))
+    expect adopted.body == ann.get("/district").body and route_counts(adopted) == [1, 1, 0]
+    expect adopted.json_at("tankers.0.routes") == `[{"leaves":"06:30","farms":[11,1],"km":44}]`
+    expect adopt(ann, "[]").body == adopted.body
+
+    cleared = adopt(ann, plan_of([(2, [])]))
+    expect route_counts(cleared) == [1, 0, 0]
+    expect cleared.json_at("tankers.0") == adopted.json_at("tankers.0")
+  })
+}
+
+// Each has good routes for tanker 1, and then a fault.
+fn bad_plans() -> List<Text> {
+  faults: List<(Int, List<Text>)> = [
+    (2, [`{"leaves":"06:30","farms":[17]}`]),
+    (2, [`{"leaves":"06:30","farms":[1],"km":1.5}`]),
+    (2, List.filled(113, Text(route_a))),
+    (1, [route_a]),
+    (0, []),
+    (4, []),
+  ]
+
+  faults.map(fault => plan_of([(1, [route_a]), fault])) + [`[{"number":1}]`, `[{"routes":[]}]`]
+}
+
+test "no part of a plan is adopted if any of it is refused" with scenarios {
+  with_server(() => {
+    ann = dispatcher("ann")
+    opening = ann.get("/district").body
+    for plan in bad_plans() + ["null"] { expect adopt(ann, plan).status() == 400 }
+    expect ann.put("/district/routes", `{}`).status() == 400
+
+    set_disk_fault(:full)
+    expect adopt(ann, plan_of([(1, [route_a]), (2, [route_c])])).status() == 507
+    expect ann.get("/district").body == opening
+  })
+}
+
+test "a plan needs a district whose season isn't over" with scenarios {
+  with_server(() => {
+    (ann, bo) = (dispatcher("ann"), sign_up("bo"))
+    expect adopt(bo, "[]").status() == 404 and adopt(anonymous(), "[]").status() == 401
+    _ = skip(ann, 336)
+    refused = adopt(ann, "[]")
+    expect refused.status() == 409 and refused.text_at("error") == "season_over"
+  })
+}
+
+test "a plan that's repeated by its key doesn't undo a later one" with scenarios {
+  with_server(() => {
+    ann = dispatcher("ann")
+    (retrying, plan) = (ann.with_header("idempotency-key", "plan"), plan_of([(1, [route_a])]))
+    first = adopt(retrying, plan)
+    later = adopt(ann, plan_of([(1, []), (2, [route_a])]))
+    expect adopt(retrying, plan).body == first.body and ann.get("/district").body == later.body
+  })
+}
+
+// Two plans race, with a crash, a power loss or a disk fault at each write and sync in turn.
+test "whatever fails, a plan is adopted whole or not at all" with scenarios {
+  with_server(() => {
+    ann = dispatcher("ann")
+    replies = simulate(() => tasks.map_index(3, i => {
+      if i == 0 { return ann.get("/district") }
+      adopt(ann, plan_of([1, 2, 3].map(number => (number, List.filled(i, Text(route_a))))))
+    }))
+
+    kept = ann.get("/district")
+    for shown in replies.filter(reply => reply.end is :status(200)) + [kept] {
+      expect route_counts(shown) is [0, 0, 0] | [1, 1, 1] | [2, 2, 2]
+    }
+
+    if replies[1..].any(reply => reply.end is :status(200)) { expect route_counts(kept)[0] > 0 }
+  })
+}
+
 type Step = new_routes | skip | new_pace | go_away | lose_power
 type Steps = List<Step> where it.size <= 12
 
@@ -841,6 +937,7 @@ fn set_up_customer(name: Str) -> Customer {
   (owner, spare) = (sign_up(name), log_in(name))
   expect owner.post("/district", `{}`).status() == 201
   expect leave_routes(owner, 1, `{"leaves":"00:30","farms":[1,2]}`).status() == 200
+  expect adopt(owner, plan_of([(2, [route_a]), (3, [route_c])])).status() == 200
   expect owner.put("/district/clock", `{"pace":1}`).status() == 200
   Customer { people: [owner], leavers: [(spare, spare.new_request("POST", "/logout", ""))] }
 }
@@ -864,6 +961,7 @@ fn join_unseen(name: Str) -> TestClient {
 // Sends each kind of request that an outsider needs several inputs for.
 fn pry(outsider: TestClient) {
   _ = leave_routes(outsider, 1, "")
+  _ = adopt(outsider, plan_of([(1, [])]))
   for path in ["/join", "/login"] {
     _ = outsider.post(path, `{"name":"ann","password":"a wrong guess"}`)
   }
