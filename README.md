@@ -66,6 +66,7 @@ minutes after logging in, that needs the `password` again.
 | `GET /district` | Shows the plant, the tankers and the farms. A tank's `good_until` is when its milk has to be unloaded by, and a farm's `loses_milk_at` is when it will spill or dump if nobody calls |
 | `GET /district/map` | Draws the farms, in plain text |
 | `PUT /district/tankers/N/routes` | Replaces the `routes` of tanker 1, 2 or 3, up to 112. Each has the time that it `leaves` and its `farms` in order, and is driven daily unless it lists its `days`. A whole-number `km` is ignored, so you can send routes back as they were shown |
+| `POST /district/forecast` | Shows what would happen if you adopted a plan's `tankers` now, and then skipped `hours`, from 1 to 336. Without `tankers` it plays your present routes, and without `hours` it runs to the season's end. It changes nothing |
 | `PUT /district/routes` | Adopts a plan. It takes `tankers`, as in `[{"number": 1, "routes": […]}]`, and replaces all of their routes at one minute, or none if anything is refused. A tanker that isn't listed keeps its routes |
 | `PUT /district/clock` | Sets the `pace`, in game minutes to a real minute, up to 1440. At 24 a day takes an hour, and 0 stops the clock |
 | `POST /district/skip` | Plays the next `hours` at once |

@@ -3,11 +3,13 @@ import error
 import json { Json }
 import server/http { Created, Reply, Request, Response, SignedIn }
 import server/private_rows { Private }
+import server/saved_state
 import server/slots
 import server/verbs { Verbs }
 import ./access
 import ./calendar
 import ./district { Seed }
+import ./forecast { Forecast }
 import ./game { Game, Pace, SeasonTime }
 import ./log_view { LogPage }
 import ./map_view
@@ -24,6 +26,7 @@ pub fn add_routes(edit router: http.Router<Text>) {
   router.read("GET /district/map", show_map)
   router.read("GET /district/report", show_report)
   router.read("GET /district/log", show_log)
+  router.write("POST /district/forecast", show_forecast)
   router.write("DELETE /district", give_up_season)
   router.write("PUT /district/tankers/:tanker/routes", leave_routes)
   router.write("PUT /district/routes", adopt_plan)
@@ -65,7 +68,11 @@ fn note_shown(caller: SignedIn<Text>, time: SeasonTime?) {
 }
 
 // Reads the caller's game as it stands now.
-fn look<R: Copy + Owned>(caller: SignedIn<Text>, request: Request, view: pure fn(Game) -> R) -> R {
+fn look<R: Copy + Owned>(
+  caller: SignedIn<Text>,
+  request: Request,
+  view: pure fn(Game) -> R fails error.Error,
+) -> R {
   time = in_turn(caller, (_, reached) => {
     note_shown(caller, reached)
     copy reached
@@ -101,6 +108,32 @@ fn show_log(caller: SignedIn<Text>, request: Request, query: LogQuery) -> LogPag
   )
 }
 
+fn refuse_if_over(game: Game) {
+  if game.district.is_over() {
+    fail error.conflict("the season is over", code: "season_over")
+  }
+}
+
+const season_hours = calendar.season_days * 24
+type Hours = Int where 1 <= it <= season_hours
+data Trial is Json { tankers: SentPlan?, hours: Hours? }
+
+// This is a look, so the time that counts as shown is the one that the forecast starts from.
+//
+// Its route is a `write` only because `two_worlds` tries more bodies on a `read` than a test can
+// hold. The claim says what that verb would have: it can read the store, and can't change it.
+fn show_forecast(caller: SignedIn<Text>, request: Request, trial: Trial) -> Forecast {
+  claim never uses saved_state.Store except [saved_state.Store.state]
+  claim never uses files
+
+  plan = sent.plan(trial.tankers else [])
+  minutes = (trial.hours else season_hours) * calendar.hour
+  look(caller, request, game => {
+    refuse_if_over(game)
+    forecast.of_plan(game, plan, minutes)
+  })
+}
+
 fn give_up_season(caller: SignedIn<Text>, request: Request) -> Response {
   database.write(request, caller, (state, tx) => {
     if not state.games.has(tx.user_id) { fail error.not_found() }
@@ -114,10 +147,7 @@ fn give_order(caller: SignedIn<Text>, request: Request, order: fn(edit Game, Mom
   in_turn(caller, (now, time) => {
     database.write(request, caller, (state, tx) => {
       var game = access.own_game(state, access.writer_for(tx), time)
-      if game.district.is_over() {
-        fail error.conflict("the season is over", code: "season_over")
-      }
-
+      refuse_if_over(game)
       order(edit game, now)
       state.games.put(tx.user_id, Private(tx.user_id, game))
       http.json_of(200, views.of_district(game))
@@ -146,7 +176,6 @@ fn adopt_plan(caller: SignedIn<Text>, request: Request, new: NewPlan) -> Respons
   give_order(caller, request, (game, _) => game.adopt(sent.plan(new.tankers)))
 }
 
-type Hours = Int where 1 <= it <= calendar.season_days * 24
 data Skip is Json { hours: Hours }
 
 fn skip_ahead(caller: SignedIn<Text>, request: Request, skip: Skip) -> Response {

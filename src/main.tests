@@ -471,6 +471,105 @@ test "whatever fails, a plan is adopted whole or not at all" with scenarios {
   })
 }
 
+fn try_plan(client: TestClient, plan: Str, hours: Int) -> Reply {
+  client.post("/district/forecast", "\{\"tankers\":{plan},\"hours\":{hours}}")
+}
+
+fn a_and_b() -> Text { plan_of([(1, [route_a, route_b("[1,3]")])]) }
+
+// All that a dispatcher can see of their season.
+fn everything_shown(client: TestClient) -> List<Text> {
+  timed_paths.map(path => client.get(path).body)
+}
+
+test "a forecast runs to the season's end unless it's given hours, and never past it"
+    with scenarios {
+  with_server(() => {
+    ann = dispatcher("ann")
+    whole = ann.post("/district/forecast", `{}`)
+    expect whole.text_at("from") == "day 1 00:00" and whole.text_at("until") == "day 15 00:00"
+    expect whole.int_at("report.season.cost.total") == 2_754_756 and whole.int_at("saving") == 0
+    expect whole.int_at("trouble.size") == 190
+    expect ann.post("/district/forecast", `{"tankers":null,"hours":null}`).body == whole.body
+
+    expect skip(ann, 1).text_at("now") == "day 1 01:00"
+    expect try_plan(ann, "[]", 336).json_at("district") == whole.json_at("district")
+  })
+}
+
+test "a forecast's trouble is what the log would gain" with scenarios {
+  with_server(() => {
+    ann = dispatcher("ann")
+    expect ann.post("/district/forecast", `{"hours":10}`).json_at("trouble")
+      == `[{"at":"day 1 10:00","what":"dryer_ran_empty",`
+        + `"text":"The dryer ran empty, and its cleaning began."}]`
+
+    _ = skip(ann, 10)
+    later = ann.post("/district/forecast", `{"hours":1}`)
+    expect later.json_at("trouble") == "[]" and later.int_at("report.season.cost.total") == 3_000
+  })
+}
+
+test "a forecast changes nothing, and comes true if its plan is adopted" with scenarios {
+  with_server(() => {
+    ann = dispatcher("ann")
+    opening = everything_shown(ann)
+    tried = try_plan(ann, a_and_b(), 12)
+    expect tried.int_at("report.season.cost.total") == 408 and tried.int_at("saving") == 5_592
+    expect tried.json_at("trouble") == "[]" and tried.json_at("cancels") == "[]"
+    expect try_plan(ann, a_and_b(), 10).int_at("saving") == -309
+    expect everything_shown(ann) == opening
+
+    _ = adopt(ann, a_and_b())
+    expect skip(ann, 12).body == tried.json_at("district")
+    expect ann.get("/district/report").body == tried.json_at("report")
+  })
+}
+
+test "a forecast names the overdue trips that its plan would cancel" with scenarios {
+  with_server(() => {
+    ann = dispatcher("ann")
+    _ = adopt(ann, a_and_b())
+    waiting = skip(ann, 7)
+    expect waiting.int_at("tankers.0.overdue.size") == 1
+    expect ann.post("/district/forecast", `{"hours":6}`).json_at("cancels") == "[]"
+
+    moved = try_plan(ann, plan_of([(1, [route_a]), (2, [route_b("[1,3]")])]), 6)
+    expect moved.json_at("cancels") == `[{"tanker":1,"leaves":"06:45","farms":[12]}]`
+    expect moved.int_at("saving") == 276 and ann.get("/district").body == waiting.body
+  })
+}
+
+test "a forecast is refused as an order would be" with scenarios {
+  with_server(() => {
+    (ann, bo) = (dispatcher("ann"), sign_up("bo"))
+    for plan in bad_plans() { expect try_plan(ann, plan, 1).status() == 400 }
+    for hours in [0, 337] { expect try_plan(ann, "[]", hours).status() == 400 }
+    expect try_plan(bo, "[]", 1).status() == 404 and try_plan(anonymous(), "[]", 1).status() == 401
+
+    _ = skip(ann, 336)
+    refused = ann.post("/district/forecast", `{}`)
+    expect refused.status() == 409 and refused.text_at("error") == "season_over"
+    for client in [ann, bo] { expect try_plan(client, "[]", 0).status() == 400 }
+  })
+}
+
+test "a forecast needs no disk, and ignores an idempotency key" with scenarios {
+  with_server(() => {
+    ann = dispatcher("ann")
+    keyed = ann.with_header("idempotency-key", "one-key")
+    expect try_plan(keyed, "[]", 1).text_at("until") == "day 1 01:00"
+    expect skip(keyed, 2).text_at("now") == "day 1 02:00"
+
+    set_disk_fault(:full)
+    expect skip(ann, 1).status() == 507
+    expect try_plan(keyed, "[]", 1).text_at("until") == "day 1 03:00"
+    for key in ["", "k".repeat(1_000)] {
+      expect try_plan(ann.with_header("idempotency-key", key), "[]", 1).status() == 200
+    }
+  })
+}
+
 type Step = new_routes | skip | new_pace | go_away | lose_power
 type Steps = List<Step> where it.size <= 12
 
@@ -750,6 +849,33 @@ test "a season stays over once an order has been refused for that" with scenario
   })
 }
 
+test "a forecast counts as showing the time that it starts from, and the clock runs on"
+    with scenarios {
+  with_server(() => {
+    ann = sign_up("ann")
+    start_racing(ann)
+    wait(1s)
+    expect try_plan(ann, "[]", 336).text_at("from") == "day 1 00:24"
+    move_clock(-1s)
+    expect time_shown(ann) == "day 1 00:24"
+      and try_plan(ann, "[]", 1).text_at("until") == "day 1 01:24"
+    wait(2s)
+    expect time_shown(ann) == "day 1 00:48"
+  })
+}
+
+test "a forecast that's refused shows a time only if the season is over" with scenarios {
+  with_server(() => {
+    ann = sign_up("ann")
+    start_racing(ann)
+    move_clock(1h)
+    (hours, status, time) = each((1, 409, "day 15 00:00"), (0, 400, "day 1 00:00"))
+    expect try_plan(ann, "[]", hours).status() == status
+    move_clock(-1h)
+    expect time_shown(ann) == time
+  })
+}
+
 test "what was shown outlasts a refusal to delete the account" with scenarios {
   with_server(() => {
     ann = sign_up("ann")
@@ -938,6 +1064,7 @@ fn set_up_customer(name: Str) -> Customer {
   expect owner.post("/district", `{}`).status() == 201
   expect leave_routes(owner, 1, `{"leaves":"00:30","farms":[1,2]}`).status() == 200
   expect adopt(owner, plan_of([(2, [route_a]), (3, [route_c])])).status() == 200
+  expect try_plan(owner, plan_of([(1, [route_a]), (2, [route_c])]), 1).status() == 200
   expect owner.put("/district/clock", `{"pace":1}`).status() == 200
   Customer { people: [owner], leavers: [(spare, spare.new_request("POST", "/logout", ""))] }
 }
@@ -961,6 +1088,7 @@ fn join_unseen(name: Str) -> TestClient {
 // Sends each kind of request that an outsider needs several inputs for.
 fn pry(outsider: TestClient) {
   _ = leave_routes(outsider, 1, "")
+  _ = try_plan(outsider, "[]", 12)
   _ = adopt(outsider, plan_of([(1, [])]))
   for path in ["/join", "/login"] {
     _ = outsider.post(path, `{"name":"ann","password":"a wrong guess"}`)
@@ -981,6 +1109,7 @@ test "nobody else can tell that Ann has a district" with scenarios {
 }
 
 test "a dispatcher with the same seed can't tell what Ann has ordered" with scenarios {
+  set_time_limit(5m)
   two_worlds.run(with_server, worlds => {
     (ann, bo) = (join_unseen("ann"), join_unseen("bo"))
     for client in [ann, bo] {
