@@ -5,6 +5,7 @@ import ./district { District, Plan }
 import ./game { Game }
 import ./log_view { EntryView }
 import ./report { Report }
+import ./run_sheet { Trip }
 import ./views { DistrictView }
 
 pub data Forecast is Json {
@@ -15,6 +16,7 @@ pub data Forecast is Json {
   saving: Int,  // in dollars, against the present routes
   trouble: List<EntryView>,
   cancels: List<CancelledTrip>,
+  trips: List<Trip>,
 }
 
 pub data CancelledTrip { tanker: Int, leaves: Text, farms: List<Int> }
@@ -24,7 +26,7 @@ pub fn of_plan(game: Game, plan: Plan, minutes: Size) -> Forecast {
   var planned = copy game, unchanged = copy game
   planned.adopt(plan)
   cancels = cancelled_trips(game.district, planned.district)
-  planned.skip(minutes)
+  trips = run_sheet.skip_and_list_trips(edit planned, minutes)
   unchanged.skip(minutes)
 
   results = report.of_district(planned.district)
@@ -36,6 +38,7 @@ pub fn of_plan(game: Game, plan: Plan, minutes: Size) -> Forecast {
     saving: report.of_district(unchanged.district).season.cost.total - results.season.cost.total,
     trouble: trouble_since(game.district, planned.district),
     cancels,
+    trips,
   }
 }
 

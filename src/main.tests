@@ -489,7 +489,7 @@ test "a forecast runs to the season's end unless it's given hours, and never pas
     whole = ann.post("/district/forecast", `{}`)
     expect whole.text_at("from") == "day 1 00:00" and whole.text_at("until") == "day 15 00:00"
     expect whole.int_at("report.season.cost.total") == 2_754_756 and whole.int_at("saving") == 0
-    expect whole.int_at("trouble.size") == 190
+    expect whole.int_at("trouble.size") == 190 and whole.json_at("trips") == "[]"
     expect ann.post("/district/forecast", `{"tankers":null,"hours":null}`).body == whole.body
 
     expect skip(ann, 1).text_at("now") == "day 1 01:00"
@@ -537,6 +537,69 @@ test "a forecast names the overdue trips that its plan would cancel" with scenar
     moved = try_plan(ann, plan_of([(1, [route_a]), (2, [route_b("[1,3]")])]), 6)
     expect moved.json_at("cancels") == `[{"tanker":1,"leaves":"06:45","farms":[12]}]`
     expect moved.int_at("saving") == 276 and ann.get("/district").body == waiting.body
+  })
+}
+
+// B's trip, when it has to wait for A's, as far as its one stop.
+const b_to_its_stop = `{"tanker":1,"farms":[12],"due":"day 1 06:45","set_out":"day 1 08:33",`
+  + `"stops":[{"farm":12,"at":"day 1 09:19","liters":17040,"left_behind":0}],`
+
+const b_delivered =
+  b_to_its_stop + `"back":"day 1 10:33","outcome":"delivered","ended":"day 1 10:33"}`
+
+test "a run sheet follows each trip, and leaves out the times that haven't come" with scenarios {
+  with_server(() => {
+    first = `{"tanker":1,"farms":[11,1],"due":"day 1 06:30","set_out":"day 1 06:30","stops":[`
+      + `{"farm":11,"at":"day 1 06:43","liters":15620,"left_behind":0},`
+      + `{"farm":1,"at":"day 1 07:18","liters":8165,"left_behind":0}],`
+      + `"back":"day 1 07:59","outcome":"delivered","ended":"day 1 07:59"}`
+
+    ann = dispatcher("ann")
+    expect try_plan(ann, a_and_b(), 12).json_at("trips") == "[{first},{b_delivered}]"
+    expect try_plan(ann, a_and_b(), 10).json_at("trips")
+      == "[{first},{b_to_its_stop}\"outcome\":\"unfinished\"}]"
+  })
+}
+
+test "a run sheet lists an overdue trip, but not one that's under way or cancelled" with scenarios {
+  with_server(() => {
+    ann = dispatcher("ann")
+    _ = send(ann, [route_a, route_b("[1,3]")])
+    _ = skip(ann, 7)
+    expect ann.post("/district/forecast", `{"hours":6}`).json_at("trips") == "[{b_delivered}]"
+
+    moved = plan_of([(1, [route_a]), (2, [route_b("[1,3]")])])
+    expect try_plan(ann, moved, 6).json_at("trips") == "[]"
+  })
+}
+
+test "a run sheet names the farms that spoiled a rejected load" with scenarios {
+  with_server(() => {
+    routes: List<Text> = [
+      `{"leaves":"00:00","farms":[1,11],"days":[1]}`,
+      `{"leaves":"05:00","farms":[1,15,16],"days":[2]}`,
+    ]
+
+    tried = try_plan(dispatcher("ann"), plan_of([(1, routes)]), 36)
+    expect [0, 1, 2].map(stop => tried.int_at("trips.1.stops.{stop}.liters"))
+      == [5_175, 19_500, 1_325]
+    expect tried.int_at("trips.1.stops.2.left_behind") == 10_175
+    expect tried.json_at("trips.1")
+      .ends_with(`"outcome":"rejected","ended":"day 2 08:08","spoiled_by":[15,16]}`)
+    expect tried.int_at("saving") == -14_413
+  })
+}
+
+test "a run sheet shows a tanker that comes home empty" with scenarios {
+  with_server(() => {
+    route = `{"leaves":"00:00","farms":[11]}`
+    tried = try_plan(dispatcher("ann"), plan_of([(2, [route]), (1, [route])]), 3)
+    expect tried.int_at("trips.size") == 2 and tried.int_at("trips.0.tanker") == 1
+    expect tried.json_at("trips.0").ends_with(`"outcome":"delivered","ended":"day 1 00:46"}`)
+    expect tried.json_at("trips.1")
+      == `{"tanker":2,"farms":[11],"due":"day 1 00:00","set_out":"day 1 00:00",`
+        + `"stops":[{"farm":11,"at":"day 1 00:13","liters":0,"left_behind":0}],`
+        + `"back":"day 1 00:36","outcome":"empty","ended":"day 1 00:36"}`
   })
 }
 

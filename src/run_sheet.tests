@@ -1,0 +1,59 @@
+import ./calendar { TimeOfDay, day }
+import ./district { Plan, TankerRoutes }
+import ./roster { Route, Stops }
+
+// A route that's driven once, and falls due at this minute of the season.
+fn once(minute: Int, take farms: Stops) -> Route {
+  Route { leaves: TimeOfDay { minutes: minute % day }, farms, days: [minute / day + 1] }
+}
+
+// In district 7, farm 11 is 13 km from the plant and farm 1 is 22 km. Each farm's oldest milk is
+// good until 06:00 on day 2, and if it's still there at 16:00 it's dumped.
+fn trips_of(plan: Plan, minutes: Size) -> List<Trip> {
+  var game = Game(7, "first")
+  game.adopt(plan)
+  skip_and_list_trips(edit game, minutes)
+}
+
+test "what happens in the minute at which a sheet ends hasn't come" {
+  plan: Plan = [TankerRoutes { number: 1, routes: [once(10, [11])] }]
+  expect trips_of(plan, 10).is_empty() and trips_of(plan, 11).size == 1
+  expect trips_of(plan, 23)[0].stops.is_empty() and trips_of(plan, 24)[0].stops.size == 1
+  expect trips_of(plan, 56)[0] is Trip { back: none, outcome: :unfinished, ended: none, .. }
+  expect trips_of(plan, 57)[0].back == "day 1 00:56" and trips_of(plan, 57)[0].outcome is :delivered
+}
+
+test "a tanker that comes home empty and leaves in the same minute has two trips" {
+  trips = trips_of(
+    [
+      TankerRoutes { number: 1, routes: [once(0, [11])] },
+      TankerRoutes { number: 2, routes: [once(0, [11]), once(5, [1])] },
+    ],
+    40,
+  )
+
+  expect trips[1].outcome is :empty and trips[1].ended == "day 1 00:36"
+  expect trips[2] == Trip { tanker: 2, farms: [1], due: "day 1 00:05", set_out: "day 1 00:36" }
+}
+
+test "a farm whose tank is dumped in the minute of the call doesn't spoil the load" {
+  // The tanker takes old milk at farm 1, and is at farm 11 for the milking, or just before it.
+  (leaves, call, spoiled_by) = each((910, "day 2 16:00", [1]), (909, "day 2 15:59", [1, 11]))
+  [trip] = trips_of([TankerRoutes { number: 1, routes: [once(day + leaves, [1, 11])] }], 2 * day)
+    else panic("not one trip")
+
+  expect trip.stops[1].at == call and trip.spoiled_by == spoiled_by
+}
+
+test "a farm that gave no milk doesn't spoil the load, though its tank had old milk in that minute" {
+  trips = trips_of(
+    [
+      TankerRoutes { number: 1, routes: [once(day + 600, [11])] },
+      TankerRoutes { number: 2, routes: [once(day + 600, [11, 1])] },
+    ],
+    2 * day,
+  )
+
+  expect trips[1].stops[0].liters == 0
+  expect trips.map(trip => trip.spoiled_by) == [[11], [1]]
+}
