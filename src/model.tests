@@ -4,14 +4,14 @@
 // every milking that went into it, a tanker moves a kilometer at a time, and a queue is a list.
 import random
 import ./calendar { Day, TimeOfDay }
-import ./district { District }
+import ./district { District, Plan, TankerRoutes }
 import ./farms { Farm, FarmNumber }
 import ./logbook { Entry, Event, Totals }
 import ./roster { Days, Route, Routes, Stops }
 
 pub data Vat { liters: Int = 0, milkings: List<Int> = [] }
 
-fn Vat.is_stale(self, now: Int) -> Bool { @milkings.any(milked => now - milked > 2_880) }
+pub fn Vat.is_stale(self, now: Int) -> Bool { @milkings.any(milked => now - milked > 2_880) }
 
 pub type Job =
   | parked
@@ -26,6 +26,19 @@ pub type Job =
 // A trip that's waiting for its truck, and each day on which it has fallen due since that began.
 pub data Wait { route: Route, days: List<Int> }
 
+// What a driver writes down on a trip. At each call they keep a sample of the farm's milk.
+pub data Docket {
+  truck: Int,
+  wait: Wait,
+  left_at: Int,
+  calls: List<Call> = [],
+  home_at: Int? = none,
+  unloaded_at: Int? = none,
+  refused_at: Int? = none,
+}
+
+pub data Call { farm: Int, at: Int, sample: Vat, left_behind: Int }
+
 pub data Truck {
   number: Int,
   routes: List<Route> = [],
@@ -37,6 +50,7 @@ pub data Truck {
   minutes_left: Int = 0,  // of loading, unloading or washing
   queued_at: Int = 0,
   dirty_loads: Int = 0,
+  docket: Int = 0,  // its latest trip's position in `dockets`
 }
 
 pub data Model {
@@ -53,6 +67,8 @@ pub data Model {
   totals: Totals,
   midnights: List<Totals> = [],
   entries: List<Entry> = [],
+  dockets: List<Docket> = [],
+  cancelled: List<(Int, Route)> = [],  // each with its truck's number
 }
 
 const percents = [88, 90, 92, 94, 96, 98, 99, 100, 100, 100, 99, 98, 96, 94, 92]
@@ -91,10 +107,22 @@ fn trip_of(route: Route) -> Text { "{route.leaves} {route.farms}" }
 pub fn Model.leave_routes(edit self, tanker: Int, routes: [Route]) {
   edit truck = @trucks[tanker - 1]
   truck.routes = routes
-  truck.due = truck.due.filter(wait => {
+  for wait in replace(edit truck.due, []) {
     listings = routes.filter(route => trip_of(route) == trip_of(wait.route))
-    Set.of(listings.flat_map(route => days_of(route))).has_any(Set.of(wait.days))
-  })
+    if Set.of(listings.flat_map(route => days_of(route))).has_any(Set.of(wait.days)) {
+      truck.due.push(wait)
+    } else {
+      @cancelled.push((tanker, wait.route))
+    }
+  }
+}
+
+pub fn Model.adopt(edit self, plan: Plan) {
+  for number in 1..=3 {
+    if plan.first_where(listed => listed.number == number) is some(listed) {
+      @leave_routes(number, listed.routes)
+    }
+  }
 }
 
 pub fn Model.run_until(edit self, target: Int) {
@@ -153,6 +181,8 @@ fn Model.arrive(edit self, index: Int) {
       edit vat = @vats[farm - 1]
       liters = min(vat.liters, 26_000 - truck.vat.liters)
       left_behind = vat.liters - liters
+      sample = Vat { liters, milkings: vat.milkings }
+      @dockets[truck.docket].calls.push(Call { farm, at: @now, sample, left_behind })
       truck.vat.liters += liters
       truck.vat.milkings.extend(vat.milkings)
       vat = if left_behind == 0 { Vat {} } else { Vat { ..vat, liters: left_behind } }
@@ -175,6 +205,7 @@ fn Model.arrive(edit self, index: Int) {
     :driving_home if @trucks[index].at == (0, 0) => {
       edit truck = @trucks[index]
       (truck.job, truck.queued_at) = (:in_bay_queue, @now)
+      @dockets[truck.docket].home_at = @now
       if truck.vat.liters > 0 { @bay_queue.push(index) } else { truck.job = :parked }
     }
     else => {}
@@ -189,6 +220,7 @@ fn Model.work_bay(edit self) {
       @bay_queue.retain(queued => queued != index)
       @totals.rejected += truck.vat.liters
       @entries.push(Entry { at: @now, event: :rejected(index + 1, truck.vat.liters) })
+      @dockets[truck.docket].refused_at = @now
       (truck.job, truck.vat, truck.dirty_loads) = (:parked, Vat {}, 3)
     }
 
@@ -205,6 +237,7 @@ fn Model.work_bay(edit self) {
   edit first = @trucks[@bay_queue.remove(0)]
   (first.job, first.minutes_left, first.vat) = (:in_bay, pumping_minutes(liters), Vat {})
   first.dirty_loads += 1
+  @dockets[first.docket].unloaded_at = @now
   @note(:delivered(first.number, liters))
 }
 
@@ -232,8 +265,10 @@ fn Model.depart(edit self, index: Int) {
   }
 
   if truck.job is not :parked or truck.due.is_empty() { return }
-  stops: List<Int> = truck.due.remove(0).route.farms
-  (truck.job, truck.stops) = (:driving_to(stops[0]), stops[1..])
+  next = truck.due.remove(0)
+  stops: List<Int> = next.route.farms
+  (truck.job, truck.stops, truck.docket) = (:driving_to(stops[0]), stops[1..], @dockets.size)
+  @dockets.push(Docket { truck: index + 1, wait: next, left_at: @now })
   @note(:set_out(index + 1, stops))
 }
 
@@ -357,6 +392,24 @@ pub fn Model.random_backlog(self, edit rng: random.Rng) -> Routes {
 
   rng.shuffle(edit routes)
   routes
+}
+
+// New routes for up to three tankers, in any order. Some are overworked, and one may be sent
+// another's routes, so that they race for the same milk.
+pub fn Model.random_plan(self, edit rng: random.Rng) -> Plan {
+  var plan = List<TankerRoutes>()
+  for _ in 0..rng.between(0, 4) {
+    (number, usual) = @random_orders(edit rng)
+    routes: Routes = match rng.below(6) {
+      0 => @random_backlog(edit rng)
+      1 => @trucks[rng.below(3)].routes
+      else => usual
+    }
+
+    if plan.all(listed => listed.number != number) { plan.push(TankerRoutes { number, routes }) }
+  }
+
+  plan
 }
 
 // Expects the game to have the same history as the model, and the same milk in each tank.

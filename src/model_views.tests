@@ -1,9 +1,12 @@
 // What a dispatcher should be shown, worked out from the model. Each forecast is made by playing a
 // copy of the model on, to see what happens.
+import ./district { Plan }
+import ./forecast { CancelledTrip, Forecast }
 import ./logbook { Totals }
-import ./model { Model, Truck, Vat }
+import ./model { Docket, Model, Truck, Vat }
 import ./report { Cost, DayResults, Held, Report, Results }
 import ./roster { Route }
+import ./run_sheet { Outcome, Stop, Trip }
 import ./views { ActivityView, DistrictView, FarmView, PlantView, RouteView, TankView, TankerView }
 
 fn time(minute: Int) -> Text {
@@ -143,4 +146,54 @@ pub fn log(model: Model, only_trouble: Bool) -> List<(Text, Text)> {
     if only_trouble and not troubles.has(what) and not left_milk { return none }
     (time(entry.at), what)
   })
+}
+
+// Expects `shown` to be the forecast for this plan, but for the sentences in its trouble.
+pub fn audit_forecast(shown: Forecast, model: Model, pace: Int, plan: Plan, minutes: Int) {
+  var planned = Model { ..model, entries: [], cancelled: [] }, unchanged = copy model
+  planned.adopt(plan)
+  planned.run_until(model.now + minutes)
+  unchanged.run_until(model.now + minutes)
+
+  expect shown.from == time(model.now) and shown.until == time(planned.now)
+  expect shown.district == district(planned, pace) and shown.report == report(planned)
+  expect shown.saving == report(unchanged).season.cost.total - report(planned).season.cost.total
+  expect shown.trouble.map(entry => (entry.at, entry.what)) == log(planned, true)
+  expect shown.trips == planned.dockets[model.dockets.size..].map(docket => trip(docket))
+  expect shown.cancels == planned.cancelled.map(((number, dropped)) => CancelledTrip {
+    tanker: number,
+    leaves: route(model, dropped).leaves,
+    farms: dropped.farms,
+  })
+}
+
+fn trip(docket: Docket) -> Trip {
+  is_empty = docket.calls.sum(call => call.sample.liters) == 0
+  ending: (Outcome, Int?) = match (docket.home_at, docket.unloaded_at, docket.refused_at) {
+    (_, some(at), _) => (:delivered, at)
+    (_, _, some(at)) => (:rejected, at)
+    (some(at), _, _) if is_empty => (:empty, at)
+    else => (:unfinished, none)
+  }
+
+  Trip {
+    tanker: docket.truck,
+    farms: docket.wait.route.farms,
+    due: time((docket.wait.days[0] - 1) * 1_440 + docket.wait.route.leaves.minutes),
+    set_out: time(docket.left_at),
+    stops: docket.calls.map(call => Stop {
+      farm: call.farm,
+      at: time(call.at),
+      liters: call.sample.liters,
+      left_behind: call.left_behind,
+    }),
+    back: docket.home_at.map(at => time(at)),
+    outcome: ending.0,
+    ended: ending.1.map(at => time(at)),
+    spoiled_by: docket.refused_at.map(at => {
+      docket.calls
+        .filter(call => call.sample.liters > 0 and call.sample.is_stale(at))
+        .map(call => call.farm)
+    }),
+  }
 }
