@@ -11,7 +11,8 @@ import server/scenarios {
 }
 import server/two_worlds
 import ./calendar { TimeOfDay }
-import ./district { Seed }
+import ./district { Plan, Seed, TankerRoutes }
+import ./forecast { Forecast }
 import ./model { Model }
 import ./model_views
 import ./roster { Route }
@@ -633,19 +634,38 @@ test "a forecast needs no disk, and ignores an idempotency key" with scenarios {
   })
 }
 
-type Step = new_routes | skip | new_pace | go_away | lose_power
+type Step = new_routes | new_plan | skip | new_pace | go_away | lose_power
 type Steps = List<Step> where it.size <= 12
 
 data SentRoute is Json { leaves: Text, farms: List<Int>, days: List<Int>? }
 
-fn send_routes(client: TestClient, tanker: Int, routes: [Route]) -> Reply {
-  sent = routes.map(route => json.encode(SentRoute {
+fn as_sent(routes: [Route]) -> List<Text> {
+  routes.map(route => json.encode(SentRoute {
     leaves: "{route.leaves}",
     farms: route.farms,
     days: route.days.map(days => days.map(each => Int(each))),
   }))
+}
 
-  leave_routes(client, tanker, sent.join(","))
+fn send_routes(client: TestClient, tanker: Int, routes: [Route]) -> Reply {
+  leave_routes(client, tanker, as_sent(routes).join(","))
+}
+
+fn sent_plan(plan: Plan) -> Text {
+  plan_of(plan.map(tanker => (Int(tanker.number), as_sent(tanker.routes))))
+}
+
+// Forecasts a random plan, expects what the model has, and returns that plan.
+fn try_random_plan(client: TestClient, model: Model, pace: Int, edit rng: random.Rng) -> Plan {
+  (plan, hours) = (model.random_plan(edit rng), rng.between(1, 72))
+  reply = try_plan(client, sent_plan(plan), hours)
+  if model.now == 20_160 {
+    expect reply.text_at("error") == "season_over"
+  } else {
+    model_views.audit_forecast(json.decode<Forecast>(reply.body), model, pace, plan, hours * 60)
+  }
+
+  plan
 }
 
 // Reads the whole log, a page at a time.
@@ -675,6 +695,11 @@ test "the server shows what the model has" (seed: Seed, steps: Steps, orders_see
           (tanker, routes) = model.random_orders(edit rng)
           expect send_routes(ann, tanker, routes).status() == status
           if status == 200 { model.leave_routes(tanker, routes) }
+        }
+        :new_plan => {
+          plan = try_random_plan(ann, model, pace, edit rng)
+          expect adopt(ann, sent_plan(plan)).status() == status
+          if status == 200 { model.adopt(plan) }
         }
         :skip => {
           hours = rng.between(1, 100)
@@ -739,10 +764,17 @@ type Move =
   | send_tanker_1
   | send_tanker_2
   | recall_tanker_1
+  | forecast
+  | swap_tankers
   | give_up
   | restart
 
 const to_farm_1 = Route { leaves: TimeOfDay { minutes: 30 }, farms: [1] }
+
+const tanker_2_for_1: Plan = [
+  TankerRoutes { number: 1, routes: [] },
+  TankerRoutes { number: 2, routes: [to_farm_1] },
+]
 
 // Returns the reply's status, and the district if it has one.
 fn make_move(client: TestClient, move: Move) -> (Int, Text) {
@@ -752,11 +784,14 @@ fn make_move(client: TestClient, move: Move) -> (Int, Text) {
     :send_tanker_1 => send_routes(client, 1, [to_farm_1])
     :send_tanker_2 => send_routes(client, 2, [to_farm_1])
     :recall_tanker_1 => send_routes(client, 1, [])
+    :forecast => try_plan(client, "[]", 1)
+    :swap_tankers => adopt(client, sent_plan(tanker_2_for_1))
     :give_up => client.delete("/district")
     :restart => client.post("/district", `{"seed":7}`)
   }
 
-  (reply.status(), if reply.status() < 300 { reply.body } else { "" })
+  if reply.status() >= 300 { return (reply.status(), "") }
+  (reply.status(), if move is :forecast { reply.json_at("district") } else { reply.body })
 }
 
 fn model_move(edit season: Model?, move: Move) -> (Int, Text) {
@@ -772,6 +807,12 @@ fn model_move(edit season: Model?, move: Move) -> (Int, Text) {
     :send_tanker_1 => model.leave_routes(1, [to_farm_1])
     :send_tanker_2 => model.leave_routes(2, [to_farm_1])
     :recall_tanker_1 => model.leave_routes(1, [])
+    :forecast => {
+      var ahead = copy model
+      ahead.run_until(model.now + 60)
+      return (200, json.encode(model_views.district(ahead, 0)))
+    }
+    :swap_tankers => model.adopt(tanker_2_for_1)
     :give_up => {
       season = none
       return (204, "")
@@ -1000,6 +1041,7 @@ type Act =
   | see_report
   | see_log
   | see_map
+  | see_forecast
   | send_routes
   | skip
   | set_pace
@@ -1023,6 +1065,7 @@ fn Player.act(edit self, act: Act, step: Int, edit rng: random.Rng) {
       expect @client.get("/district/report").body == json.encode(model_views.report(@model))
     :see_log => expect read_log(@client, true) == model_views.log(@model, true)
     :see_map => expect @client.get("/district/map").status() == 200
+    :see_forecast => _ = try_random_plan(@client, @model, @pace, edit rng)
     :send_routes => {
       (tanker, routes) = @model.random_orders(edit rng)
       reply = send_routes(@client, tanker, routes)
