@@ -8,12 +8,16 @@ import web
 
 data Login is Json { name: Text, password: Text }
 data Joined is Json { token: Text }
-data Route { leaves: Text, farms: List<Int>, days: List<Int> }
+data Route { leaves: Text, farms: List<Int>, days: List<Int>, km: Int }
 data Routes is Json { routes: List<Route> }
+data Tanker { number: Int, routes: List<Route> }
+data Plan is Json { tankers: List<Tanker> }
 data Season { km_driven: Int }
 data Report is Json { is_over: Bool, season: Season }
 data Entry { what: Text }
 data LogPage is Json { entries: List<Entry> }
+data Trip { tanker: Int }
+data Forecast is Json { report: Report, trips: List<Trip> }
 
 // As many routes as a tanker may have, each to every farm on every day. The tanker never rests.
 fn largest_roster() -> Routes {
@@ -22,6 +26,7 @@ fn largest_roster() -> Routes {
       leaves: "{(index / 5).zero_pad(2)}:{(index % 5 * 12).zero_pad(2)}",
       farms: List.filled_by(16, stop => (index + stop) % 16 + 1),
       days: List.filled_by(14, day => day + 1),
+      km: 1_000,
     }),
   }
 }
@@ -47,8 +52,16 @@ fn main() {
     _ = api.request("/district/tankers/{tanker}/routes", put)
   }
 
+  // All three rosters fit in one body.
+  tankers =
+    List.filled_by(3, index => Tanker { number: index + 1, routes: largest_roster().routes })
+  plan = json.encode(Plan { tankers })
+  forecast = api.post_json<Forecast>("/district/forecast", plan)
+  _ = api.request("/district/routes", web.Request { method: "PUT", body: :json(plan) })
+
   _ = api.post("/district/skip", :json(`{"hours":336}`))
   report = api.get_json<Report>("/district/report")
+  if forecast.report != report or forecast.trips.is_empty() { panic("the forecast was wrong") }
   if not report.is_over or report.season.km_driven == 0 { panic("the season wasn't played") }
   if api.get_json<LogPage>("/district/log?limit=1000").entries.size != 1_000 {
     panic("the log is short")

@@ -43,6 +43,11 @@ fn main() {
 
   both = "[{to_farm_11},{to_farm_9}]"
   expect_overdue(api.get("/district"), both)
+
+  forecast = json.parse(api.post("/district/forecast", :json(`{"hours":12}`)).body)
+  due = [0, 1].map(index => forecast.at("trips").item(index).at("due").text())
+  if due != ["day 1 23:30", "day 1 23:45"] { panic("the trips were due at the wrong times: {due}") }
+
   for (routes, overdue) in [(old_routes, both), (new_routes, "[{to_farm_11}]")] {
     put = web.Request { method: "PUT", body: :json(routes) }
     expect_overdue(api.request("/district/tankers/1/routes", put), overdue)
