@@ -126,6 +126,23 @@ pub type Plan = List<TankerRoutes>
 pub data TankerRoutes { number: TankerNumber, routes: Routes }
 
 pub fn District.adopt(edit self, plan: Plan) {
+  // No time passes, and only the tankers that are listed change.
+  claim self == District { ..old self, tankers: @tankers } and @tankers.size == old @tankers.size
+  claim every i, tanker in @tankers {
+    if plan.all(listed => listed.number != i + 1) { tanker == (old @tankers)[i] }
+  }
+
+  // Each of those gets its routes, and carries on with whatever it was doing.
+  claim every at, listed in plan {
+    if plan[at + 1..].all(later => later.number != listed.number) {
+      @tankers.get(listed.number - 1)?.roster.routes == listed.routes
+    }
+  }
+
+  claim every i, tanker in @tankers {
+    tanker == Tanker { ..(old @tankers)[i], roster: tanker.roster }
+  }
+
   for tanker in plan { @leave_routes(tanker.number, tanker.routes) }
 }
 

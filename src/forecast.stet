@@ -48,7 +48,23 @@ fn trouble_since(earlier: District, later: District) -> List<EntryView> {
   log_view.page(later, earlier.log.entries.size, later.log.entries.size, true).entries
 }
 
+// Each trip that was overdue is either still overdue for the same tanker, or in `warnings`.
+spec fn is_kept_or_listed(before: District, after: District, warnings: [CancelledTrip]) -> Bool {
+  every index, tanker in before.tankers {
+    every trip in tanker.roster.overdue {
+      (after.tankers.get(index) is some(later) and later.roster.overdue.has(trip))
+        or warnings.any(warning => {
+          warning.tanker == tanker.number
+            and warning.leaves == "{trip.route.leaves}"
+            and warning.farms == trip.route.farms
+        })
+    }
+  }
+}
+
 fn cancelled_trips(before: District, after: District) -> List<CancelledTrip> {
+  claim is_kept_or_listed(before, after, result)
+
   var cancelled = List<CancelledTrip>()
   for index, tanker in before.tankers {
     for trip in tanker.roster.overdue {
@@ -62,4 +78,37 @@ fn cancelled_trips(before: District, after: District) -> List<CancelledTrip> {
   }
 
   cancelled
+}
+
+// A forecast shows what the dispatcher then gets by adopting its plan and skipping ahead, and saves
+// what that saves against only skipping. Nothing calls this.
+pub fn comes_true(game: Game, plan: Plan, minutes: Size) -> Bool {
+  claim result
+
+  shown = of_plan(game, plan, minutes)
+  var adopted = copy game, left_alone = copy game
+  adopted.adopt(plan)
+  adopted.skip(minutes)
+  left_alone.skip(minutes)
+
+  (outcome, otherwise) =
+    (report.of_district(adopted.district), report.of_district(left_alone.district))
+  log = adopted.district.log.entries
+  shown.from == calendar.text(game.district.now)
+    and shown.until == outcome.now
+    and shown.district == views.of_district(adopted)
+    and shown.report == outcome
+    and shown.saving == otherwise.season.cost.total - outcome.season.cost.total
+    and shown.trouble
+      == log_view.page(adopted.district, game.district.log.entries.size, log.size, true).entries
+}
+
+// Adopting a plan drops no overdue trip that its forecast didn't warn of. Nothing calls this.
+pub fn warns_of_cancelled_trips(game: Game, plan: Plan, minutes: Size) -> ProofOnly<Bool> {
+  claim result
+
+  warnings = of_plan(game, plan, minutes).cancels
+  var adopted = copy game
+  adopted.adopt(plan)
+  proof_only(is_kept_or_listed(game.district, adopted.district, warnings))
 }

@@ -75,6 +75,13 @@ pub fn Game.skip(edit self, minutes: Size) {
   @clock.minute += minutes
 }
 
+// Whether this is `start` after a skip of these minutes, whether that was made at once or in parts.
+pub spec fn Game.is_skipped_from(self, start: Game, minutes: Int) -> Bool {
+  @district.now == min(start.district.now + minutes, calendar.season_end)
+    and start.district.played_until(@district.now) == some(@district)
+    and @clock.pace == start.clock.pace
+}
+
 pub fn Game.leave_routes(edit self, tanker: TankerNumber, take routes: Routes) {
   @district.leave_routes(tanker, routes)
 }

@@ -26,10 +26,16 @@ pub data Stop { farm: Int, at: Text, liters: Int, left_behind: Int }
 
 // Skips these minutes, and returns the trips that set out in them, in the log's order.
 pub fn skip_and_list_trips(edit game: Game, minutes: Size) -> List<Trip> {
+  claim game.is_skipped_from(old game, minutes)
+
   var sheet = Sheet {}
-  for _ in 0..minutes {
+  for done in 0..minutes {
+    invariant game.is_skipped_from(old game, done)
+
     before = glance_at(game.district)
+    spec stop = game.district
     game.skip(1)
+    proof district.plays_on_from((old game).district, stop, game.district.now)
     sheet.note_minute(before, game.district)
   }
 
