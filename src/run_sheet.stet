@@ -33,9 +33,7 @@ pub fn skip_and_list_trips(edit game: Game, minutes: Size) -> List<Trip> {
     invariant game.is_skipped_from(old game, done)
 
     before = glance_at(game.district)
-    spec stop = game.district
     game.skip(1)
-    proof district.plays_on_from((old game).district, stop, game.district.now)
     sheet.note_minute(before, game.district)
   }
 
