@@ -1,5 +1,6 @@
 import ./calendar { TimeOfDay, day }
 import ./district { Plan, TankerRoutes }
+import ./farms { FarmNumber }
 import ./roster { Route, Stops }
 
 // A route that's driven once, and falls due at this minute of the season.
@@ -56,4 +57,26 @@ test "a farm that gave no milk doesn't spoil the load, though its tank had old m
 
   expect trips[1].stops[0].liters == 0
   expect trips.map(trip => trip.spoiled_by) == [[11], [1]]
+}
+
+test "milk that's exactly 48 hours old when its load is refused hasn't spoiled it" {
+  // Farm 11's oldest milk is then from 06:00 on day 1, and farm 1's from 16:00.
+  (leaves, ended, spoiled_by) = each((870, "day 3 16:00", [11]), (871, "day 3 16:01", [1, 11]))
+  routes = [once(0, [11]), once(420, [1]), once(2 * day + leaves, [1, 11])]
+  trip = trips_of([TankerRoutes { number: 1, routes }], 3 * day)[2]
+  expect trip.ended == ended and trip.spoiled_by == spoiled_by
+}
+
+test "a trip that fell due on two days was due on the first, even if the plan drops that day" {
+  backlog = List.filled_by(16, index => once(0, [FarmNumber(index + 1)]))
+  last = Route { ..once(30, [11, 1]), days: [1, 2] }
+  var game = Game(7, "first")
+  game.leave_routes(1, backlog + [last])
+  game.skip(each(0, 25 * 60))
+  if game.district.now > 0 {
+    game.leave_routes(1, backlog + [Route { ..last, days: [2] }])
+  }
+
+  trip = skip_and_list_trips(edit game, 2 * day).last() else panic("no trips")
+  expect trip.due == "day 1 00:30" and trip.set_out == "day 2 13:36"
 }
