@@ -40,6 +40,66 @@ Two routes aren't nearly enough. In district 7, doing nothing costs $2.75 millio
 every farm daily, with the trips spread round the clock, costs about $100,000. It can be done for
 under $30,000.
 
+## Trying a plan
+A forecast shows what a plan would do before it's driven. Start district 7 again, and try one for 36
+hours.
+
+```sh
+call /district -X DELETE
+call /district --json '{"seed": 7}' | jq .now
+
+plan='[{"number": 1, "routes": [
+  {"leaves": "00:00", "farms": [1, 11], "days": [1]},
+  {"leaves": "05:00", "farms": [1, 15, 16], "days": [2]}
+]}]'
+try() { call /district/forecast --json "{\"tankers\": $plan, \"hours\": 36}"; }
+summary='{saving, cost: .report.season.cost.total}, (.trips[] | {set_out, outcome, spoiled_by})'
+
+try | jq -c "$summary"
+# {"saving":-14413,"cost":130981}
+# {"set_out":"day 1 00:00","outcome":"delivered","spoiled_by":null}
+# {"set_out":"day 2 05:00","outcome":"rejected","spoiled_by":[15,16]}
+```
+
+That's worse than doing nothing. The second load is refused, since the milk from farms 15 and 16 is
+too old by the time that it's back. Fetch theirs on day 1 instead, with another tanker.
+
+```sh
+plan='[
+  {"number": 1, "routes": [{"leaves": "00:00", "farms": [1, 11]}]},
+  {"number": 2, "routes": [{"leaves": "00:00", "farms": [15, 16]}]}
+]'
+
+try | jq -c "$summary"
+# {"saving":38725,"cost":77843}, and four trips that are all delivered
+```
+
+Adopt that, and it costs what the forecast said.
+
+```sh
+call /district/routes -X PUT --json "{\"tankers\": $plan}" | jq -c '.tankers[].routes'
+call /district/skip --json '{"hours": 36}' | jq .now
+call /district/report | jq .season.cost.total
+# 77843
+```
+
+A forecast comes true if you adopt its plan at its `from`, so stop the clock while you plan. It has:
+
+| Field | What it is |
+|-|-|
+| `from`, `until` | The district's present time, and the time reached |
+| `district`, `report` | Just as they'd be shown at `until` |
+| `saving` | The season's total cost at `until` under your present routes, less that under this plan |
+| `trouble` | Each entry that the log would gain under `only_trouble=true` |
+| `cancels` | The overdue trips that the plan would cancel, each with its `tanker`, `leaves` and `farms` |
+| `trips` | The run sheet: each trip that would set out, in the log's order. One that's already under way is played, but not listed |
+
+A trip has its `tanker` and `farms`, when it first fell `due`, when it `set_out`, and when it got `back`
+to the plant. Each of its `stops` has the `farm`, the time it's `at`, the `liters` taken and those
+`left_behind`. Its `outcome` is `delivered`, `rejected`, `empty` or `unfinished`, and it `ended` when
+unloading began, the load was refused, or it came home empty. A rejected load's `spoiled_by` lists the
+farms whose milk in it was too old. A time that hasn't come is left out.
+
 ## The game
 - **Farms** milk at 06:00 and 16:00. Yields start at 90% of the peak, and are highest on days 7 to
   9. Every tank holds a day's milk, but only some hold two, and what doesn't fit is spilled.
@@ -75,13 +135,15 @@ minutes after logging in, that needs the `password` again.
 | `DELETE /district` | Gives up the season, so that you can start another |
 
 A refusal has an `error` code and a `message`. A request's body may have 65,536 bytes at most, and a
-larger one gets 413. The largest roster fits if it isn't deeply indented.
+larger one gets 413. The largest roster fits if it isn't deeply indented, and a plan with three of them
+fits if it isn't indented. A plan that lists a tanker twice gets 400. Once the season has ended, an
+order or a forecast gets 409 `season_over`.
 
 A write that repeats an `Idempotency-Key` header gets its first reply again, with the time that that
 showed. It isn't done twice, so a skip is safe to retry for a day, by the machine's clock. Each
 dispatcher may use 100,000 keys in a day, and after that a new one gets 429 `too_many`. The replies
 are kept in memory. Once half of the server's is in use, nobody's new replies are kept unless they're
-small, and a retry gets 409 `already_done`.
+small, and a retry gets 409 `already_done`. A forecast is only a look, and ignores the header.
 
 ## If the machine's clock is set back
 While the service keeps running, nothing that you've been shown is undone. Your district waits at the
@@ -107,6 +169,11 @@ undo what was only looked at, if the clock was set back or an order was answered
 - A trip that falls due joins its tanker's overdue trips, moves none of them, and is never among them
   twice. New routes keep it if they list it on a day on which it's recorded as having fallen due.
 - A district comes out the same whether it's played to a given minute at once or with stops.
+- A forecast's district, report, saving and trouble are those that you'd get by adopting its plan at its
+  `from` and skipping ahead. Each overdue trip that the plan would cancel is in its `cancels`.
+- Asking for a forecast changes no saved district.
+- Adopting a plan gives each tanker that it lists those routes. No time passes, no other tanker changes,
+  and nor does a trip that's under way.
 - Given the time that a season was last shown at, a look plays on from what was shown then, whatever
   the machine's clock reads. Another season's time never moves it.
 - No request changes a saved district's past, short of giving it up. Its time doesn't go back, its
@@ -118,7 +185,7 @@ undo what was only looked at, if the clock was set back or an order was answered
 **Where the proofs stop.** They cover the calls that return, and don't rule out a panic. They trust
 the server library's sign-in and store. The rules about a whole season start from a new district,
 and aren't checked again when a saved one is read. Apart from the report's balance of liters, they
-say nothing of how a district is turned into a reply, or of how long that takes.
+say nothing of whether a reply describes its district rightly, or of how long that takes.
 
 The rules about the queue and about restarting are proved for one minute's work. That the queue and
 the dryer are worked in every minute is only tested.
@@ -126,6 +193,10 @@ the dryer are worked in every minute is only tested.
 The rules about overdue trips are proved for one order or one minute. That such a trip is then
 driven, that it's cancelled when it should be, and that old districts' trips are carried over, are
 only tested.
+
+The proofs about forecasts and plans start from a plan that has been read from its request, and a
+district that has been brought up to the present. The run sheet, that `cancels` lists no other trips,
+and that a plan is saved whole or not at all across a crash, are only tested.
 
 The proof about the past compares one save with the next, and only an order saves. That the server
 remembers each time that it shows, and starts every later look and order from it, is only tested.
@@ -135,7 +206,8 @@ remembers each time that it shows, and starts every later look and order from it
   work within a minute, washes and costs. A separate model plays random seasons from the orders
   alone, and the game has to match its log entry for entry. It takes the invented farms as given.
 - What's shown. Each field of the district and the report is compared with the model, and so are the
-  time and kind of each log entry. The log's sentences and the map have tests of their own.
+  time and kind of each log entry, and a forecast's run sheet and `cancels`. The log's sentences and the
+  map have tests of their own.
 - The clock, including steps either way in the machine's, crashes and disk faults, and that
   simultaneous requests are answered as if they had come one at a time.
 - That no route's reply, including those for joining and logging in, tells an outsider about your
