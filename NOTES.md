@@ -1,7 +1,10 @@
 # Notes
 
 ## Open questions
-Neither SPEC.md nor a ticket settles this. It has the answer that the program gives today.
+Neither SPEC.md nor a ticket settles these. Each has the answer that the program gives today.
+- **Should a start that's ordered during a cleaning be kept until that ends?** The ticket lets me start
+  "a dryer that's standing", but rule 3 outranks that. The start gets 409 `still_cleaning`, or `no_milk`
+  if the silo is empty too, and isn't remembered.
 - **When was a trip `due`, if it has been overdue since a save at version 1?** That version didn't
   record when a wait began. A forecast gives the earliest time that the trip counts as having fallen
   due, by the rule below, and that may be before its wait really began.
@@ -19,10 +22,12 @@ Neither SPEC.md nor a ticket settles this. It has the answer that the program gi
    season ends first.
 8. While the service is running, nothing that I've been shown is undone, whatever the machine's clock
    does.
-9. A forecast comes true. If I adopt its plan at its `from`, and give no other routes, I get exactly
-   what it showed.
+9. A forecast comes true. If I adopt its plan at its `from`, and give no other routes and no order to
+   the dryer, I get exactly what it showed.
 10. Asking for a forecast changes nothing in my season, and nobody else can forecast my district.
 11. A plan is adopted whole or not at all, even across a crash.
+12. A held dryer draws no milk until I start it, even across a restart of the service.
+13. If I never give the dryer an order, my season comes out exactly as it did before it took orders.
 
 ## Other rules
 - A season opens at 00:00 on day 1, with the milk of "day 0" in the farms' tanks. That milk and the
@@ -53,7 +58,7 @@ Neither SPEC.md nor a ticket settles this. It has the answer that the program gi
 - A trip's `due` is when it first fell due during its wait, even if the plan no longer lists that day.
 - A farm is in `spoiled_by` if the tanker took some milk there, and the oldest in its tank at that call
   was past the limit when the load was refused.
-- A forecast or a plan that's malformed gets 400, even with no district or after the season's end.
+- A forecast or an order that's malformed gets 400, even with no district or after the season's end.
 - Milk doesn't age in the silo. The age limit applies until the plant takes a load.
 - A farmer dumps milk that has passed the limit at the next milking, and it's recorded as lost. Until
   then a tanker that calls will take it, and spoil its load.
@@ -61,7 +66,14 @@ Neither SPEC.md nor a ticket settles this. It has the answer that the program gi
 - A load goes into the silo as its unloading begins. The whole queue waits behind a load that doesn't
   fit. Tankers that join a queue in the same minute go in the order of their numbers.
 - A tanker that comes home empty doesn't queue, and that trip doesn't count toward its wash.
-- The dryer's stopped time includes both cleaning and waiting for milk.
+- The dryer's stopped time includes cleaning, waiting for milk and being held.
+- A hold or a start goes by the dryer and the silo as they're shown for that minute, so before any load
+  that's delivered in it. One that changes nothing is still an order, and is saved.
+- A dryer that's been started can be held at once, even if it was waiting for milk. A held one needs no
+  cleaning. One that's started on a small load and runs empty is cleaned as usual.
+- The log goes by how the dryer was left when a minute is played. So starting a held dryer and holding
+  it again in the same minute logs nothing, and doing that to one that was waiting logs `dryer_held`.
+- A forecast plays the dryer as I've left it, on both sides of its `saving`.
 - Players set the pace, and can also stop the clock or skip ahead. A district's time passes while the
   server is down.
 - If the machine's clock is set back, a district waits at the latest time that was shown for it, until
@@ -69,9 +81,9 @@ Neither SPEC.md nor a ticket settles this. It has the answer that the program gi
   That holds back neither another dispatcher's district nor the same dispatcher's next season.
 - A skip doesn't end that wait. It moves the district and its clock on together, so the clock has as
   far to catch up as before. A new pace does end it.
-- The district, the report, the log, an order's reply and the refusal `season_over` each count as
-  showing a time. A forecast counts as showing its `from`, and never its `until`. The map and the other
-  refusals don't count.
+- The district, the report, the log, an order's reply and the refusals `season_over`, `no_milk` and
+  `still_cleaning` each count as showing a time. A forecast counts as showing its `from`, and never its
+  `until`. The map and the other refusals don't count.
 - A write that repeats its `Idempotency-Key` gets a copy of its first reply, with the time that that
   had, even if a later one has been shown since. That doesn't count as showing an earlier time, and
   changes nothing.
