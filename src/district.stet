@@ -81,7 +81,7 @@ spec fn District.has_kept_rules(self) -> Bool {
   told.kept_rules
     and told.fits_farms(@farms, @now)
     and told.fits_fleet(@tankers)
-    and told.fits_dryer(@plant)
+    and told.fits_dryer(@plant, @now)
     and @plant.silo + @log.totals.processed == @plant.draw * 10 * 60 + told.delivered
 }
 

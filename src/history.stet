@@ -18,7 +18,8 @@ pub spec data History {
   farms: List<Int>,   // the first milking since each tank was emptied, which may be yet to come
   loads: List<Int?>,  // the earliest milking that went into each tanker's load
   delivered: Int,
-  dryer_emptied_at: Int?,  // unless it has restarted since
+  dryer_emptied_at: Int?,  // unless it has restarted or been held since
+  is_dryer_held: Bool,
   kept_rules: Bool,
 }
 
@@ -32,6 +33,7 @@ pub spec fn of(entries: [Entry]) -> History {
     loads: [none, none, none],
     delivered: 0,
     dryer_emptied_at: none,
+    is_dryer_held: false,
     kept_rules: true,
   }
 
@@ -44,8 +46,11 @@ spec fn History.allows(self, entry: Entry) -> Bool {
     :delivered(tanker, _) => not @is_load_too_old(tanker, entry.at)
     :rejected(tanker, _) => @is_load_too_old(tanker, entry.at)
     :dumped(farm, _) => @farms.get(farm - 1) is some(milked) and entry.at - milked > 48 * 60
-    :dryer_restarted => @dryer_emptied_at is some(emptied) and entry.at - emptied >= 4 * 60
-    :dryer_ran_empty => @dryer_emptied_at is none
+    :dryer_restarted => @is_dryer_held or @is_dryer_cleaned(entry.at)
+
+    // A hold is no way round a cleaning.
+    :dryer_held => @is_dryer_running() or @is_dryer_cleaned(entry.at)
+    :dryer_ran_empty => @is_dryer_running()
     :spilled(_, _) | :set_out(_, _) | :collected(_, _, _, _) | :turned_back(_, _) | :washed(_) =>
       true
   }
@@ -53,6 +58,12 @@ spec fn History.allows(self, entry: Entry) -> Bool {
 
 spec fn History.is_load_too_old(self, tanker: Int, now: Int) -> Bool {
   1 <= tanker <= @loads.size and @loads[tanker - 1] is some(milked) and now - milked > 48 * 60
+}
+
+spec fn History.is_dryer_running(self) -> Bool { @dryer_emptied_at is none and not @is_dryer_held }
+
+spec fn History.is_dryer_cleaned(self, now: Int) -> Bool {
+  @dryer_emptied_at is some(emptied) and now - emptied >= 4 * 60
 }
 
 pub spec fn History.after(self, entry: Entry) -> History {
@@ -75,7 +86,10 @@ pub spec fn History.after(self, entry: Entry) -> History {
     }
     :rejected(tanker, _) => next.loads = with_number(@loads, tanker, none)
     :dryer_ran_empty => next.dryer_emptied_at = entry.at
-    :dryer_restarted => next.dryer_emptied_at = none
+    :dryer_restarted | :dryer_held => {
+      next.dryer_emptied_at = none
+      next.is_dryer_held = entry.event is :dryer_held
+    }
     :spilled(_, _) | :set_out(_, _) | :turned_back(_, _) | :washed(_) => {}
   }
 
@@ -105,10 +119,16 @@ pub spec fn History.fits_fleet(self, fleet: [Tanker]) -> Bool {
     and every i, tanker in fleet { tanker.number == i + 1 and tanker.load.oldest == @loads[i] }
 }
 
-// The dryer stands still from each entry that says it ran empty until one says that it restarted.
-pub spec fn History.fits_dryer(self, plant: Plant) -> Bool {
-  match plant.dryer {
-    :running => @dryer_emptied_at is none
-    :stopped(clean_at) => @dryer_emptied_at == some(clean_at - 4 * 60)
-  }
+// The dryer stands still from each entry that says it ran empty or was held, until one says that it
+// restarted. The log doesn't yet have the orders for the minute `now`, which only ever leave it
+// running or held, and never cut a cleaning short.
+pub spec fn History.fits_dryer(self, plant: Plant, now: Int) -> Bool {
+  (plant.before_orders is none or plant.dryer is :running | :held)
+    and match plant.before_orders else plant.dryer {
+      :running => @is_dryer_running()
+      :held => @dryer_emptied_at is none and @is_dryer_held
+      :stopped(clean_at) => @dryer_emptied_at == some(clean_at - 4 * 60)
+        and not @is_dryer_held
+        and (plant.before_orders is none or now >= clean_at)
+    }
 }

@@ -28,7 +28,7 @@ fn is_trouble(event: Event) -> Bool {
   match event {
     :spilled(_, _) | :dumped(_, _) | :rejected(_, _) | :turned_back(_, _) | :dryer_ran_empty => true
     :collected(_, _, _, left_behind) => left_behind > 0
-    :set_out(_, _) | :delivered(_, _) | :washed(_) | :dryer_restarted => false
+    :set_out(_, _) | :delivered(_, _) | :washed(_) | :dryer_restarted | :dryer_held => false
   }
 }
 
@@ -52,6 +52,7 @@ fn describe(event: Event, all_farms: [Farm]) -> (Text, Text) {
     :washed(tanker) => ("washed", "Tanker {tanker} came out of the wash.")
     :dryer_ran_empty => ("dryer_ran_empty", "The dryer ran empty, and its cleaning began.")
     :dryer_restarted => ("dryer_restarted", "The dryer restarted.")
+    :dryer_held => ("dryer_held", "The dryer was put on hold.")
   }
 }
 

@@ -27,6 +27,7 @@ test "each kind of event has its own sentence, which names the right farm and ta
     :washed(2),
     :dryer_ran_empty,
     :dryer_restarted,
+    :dryer_held,
   ]
 
   expect events.map(event => describe(event, farms.invent(7)).1) == [
@@ -36,6 +37,7 @@ test "each kind of event has its own sentence, which names the right farm and ta
     "Tanker 2 came out of the wash.",
     "The dryer ran empty, and its cleaning began.",
     "The dryer restarted.",
+    "The dryer was put on hold.",
   ]
 }
 

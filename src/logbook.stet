@@ -39,6 +39,7 @@ pub type Event =
   | washed(tanker: Int)
   | dryer_ran_empty
   | dryer_restarted
+  | dryer_held
 
 pub data Entry { at: Minute, event: Event }
 
@@ -92,7 +93,7 @@ pub fn Logbook.record(edit self, at: Minute, take event: Event) {
     :dumped(_, liters) => @totals.dumped += liters
     :rejected(_, liters) => @totals.rejected += liters
     :set_out(_, _) | :collected(_, _, _, _) | :turned_back(_, _) => {}
-    :delivered(_, _) | :washed(_) | :dryer_ran_empty | :dryer_restarted => {}
+    :delivered(_, _) | :washed(_) | :dryer_ran_empty | :dryer_restarted | :dryer_held => {}
   }
 
   @entries.push(Entry { at, event })

@@ -15,9 +15,17 @@ const restart_minutes = 2 * hour
 pub type Draw = Int where 1 <= it <= 10_000  // liters a minute
 
 // A dryer that has stopped is being cleaned until `clean_at`, and after that it's waiting for milk.
-pub type Dryer = running | stopped(clean_at: Minute)
+// One that's held stands until its dispatcher starts it.
+pub type Dryer = running | stopped(clean_at: Minute) | held
 
-pub type Plant { pub readonly draw: Draw, pub readonly silo: Int, pub readonly dryer: Dryer }
+pub type Plant {
+  pub readonly draw: Draw,
+  pub readonly silo: Int,
+  pub readonly dryer: Dryer,
+  // What the dryer was doing before this minute's orders, if any has changed that. The log is only
+  // told once the minute is played, since another order may yet undo the change.
+  pub readonly before_orders: Dryer? = none,
+}
   claim 0 <= @silo <= @draw * silo_minutes
   claim @silo > 0 or @dryer is not :running
 
@@ -43,6 +51,25 @@ pub fn Plant.take_in(edit self, edit load: Tank, now: Minute) {
   @silo += load.drain()
 }
 
+pub fn Plant.hold_dryer(edit self) {
+  if @dryer is :running { @switch_dryer(:held) }
+}
+
+pub type StartRefusal = no_milk | still_cleaning
+
+// Starts the dryer on whatever milk there is, from the minute that begins at `now`.
+pub fn Plant.start_dryer(edit self, now: Minute) {
+  if @dryer is :running { return }
+  if @silo == 0 { fail StartRefusal.no_milk }
+  if @dryer is :stopped(clean_at) and now < clean_at { fail StartRefusal.still_cleaning }
+  @switch_dryer(:running)
+}
+
+fn Plant.switch_dryer(edit self, dryer: Dryer) {
+  if @before_orders is none { @before_orders = @dryer }
+  @dryer = dryer
+}
+
 // Runs the dryer, or leaves it standing, for the minute that begins at `now`.
 pub fn Plant.run_dryer(edit self, now: Minute, edit log: Logbook) {
   claim @silo - old @silo == log.totals.still_held() - (old log).totals.still_held()
@@ -65,11 +92,21 @@ pub fn Plant.run_dryer(edit self, now: Minute, edit log: Logbook) {
   }
 
   spec was = (old log).history()
-  claim if was.fits_dryer(old self) {
-    log.history().fits_dryer(self)
-      and log.history() == History { ..was, dryer_emptied_at: log.history().dryer_emptied_at }
+  claim if was.fits_dryer(old self, now) {
+    told = log.history()
+    told.fits_dryer(self, now + 1)
+      and told == History {
+        ..was,
+        dryer_emptied_at: told.dryer_emptied_at,
+        is_dryer_held: told.is_dryer_held,
+      }
   }
 
+  if @before_orders.take() is some(before) and before != @dryer {
+    log.record(now, if @dryer is :held { :dryer_held } else { :dryer_restarted })
+  }
+
+  if @dryer is :held { return log.count_stopped_minute() }
   if @dryer is :stopped(clean_at) {
     if now < clean_at or @silo < @restart_liters() { return log.count_stopped_minute() }
     @dryer = :running

@@ -25,3 +25,63 @@ test "a clean dryer waits for two hours' milk" {
   plant.run_for(500, 501, edit log)
   expect (plant.dryer is :running) == (silo == 12_000)
 }
+
+fn events(log: Logbook) -> List<Text> { log.entries.map(entry => "{entry.at} {entry.event}") }
+
+test "a held dryer draws nothing, however much milk there is, until it's started" {
+  var plant = Plant { draw: 100, silo: 96_000, dryer: :running }, log = Logbook()
+  plant.hold_dryer()
+  plant.run_for(0, 1_000, edit log)
+  expect plant.silo == 96_000 and log.totals.dryer_stopped_minutes == 1_000
+
+  plant.start_dryer(1_000)
+  plant.run_for(1_000, 1_002, edit log)
+  expect plant.silo == 95_800 and log.totals.dryer_stopped_minutes == 1_000
+  expect events(log) == ["0 dryer_held", "1000 dryer_restarted"]
+}
+
+test "a dryer can be started on one liter, and is then cleaned again" {
+  var plant = Plant { draw: 100, silo: 1, dryer: :stopped(240) }, log = Logbook()
+  plant.start_dryer(240)
+  plant.run_for(240, 250, edit log)
+  expect plant.dryer == :stopped(481) and log.totals.processed == 1
+  expect events(log) == ["240 dryer_restarted", "241 dryer_ran_empty"]
+}
+
+test "no order starts a dryer that has no milk, or cuts a cleaning short" {
+  (silo, now, refusal) = each(
+    (0, 239, StartRefusal.no_milk),
+    (0, 240, StartRefusal.no_milk),
+    (96_000, 239, StartRefusal.still_cleaning),
+  )
+
+  stopped = Plant { draw: 100, silo, dryer: :stopped(240) }
+  var plant = copy stopped, refused: StartRefusal? = none
+  plant.hold_dryer()
+  plant.start_dryer(now) catch why { refused = why }
+  expect refused == refusal and plant == stopped
+}
+
+test "the log goes by how a minute's orders leave the dryer" {
+  cases: List<(Dryer, Text, List<Text>)> = [
+    (:running, "start", []),
+    (:running, "hold start", []),
+    (:running, "hold start hold", ["5 dryer_held"]),
+    (:held, "hold", []),
+    (:held, "start hold", []),
+    (:held, "start hold start", ["5 dryer_restarted"]),
+    (:stopped(0), "hold", []),
+    (:stopped(0), "start hold", ["5 dryer_held"]),
+    (:stopped(0), "start hold start", ["5 dryer_restarted"]),
+  ]
+
+  for (dryer, orders, logged) in cases {
+    var plant = Plant { draw: 100, silo: 5_000, dryer }, log = Logbook()
+    for order in orders.words() {
+      if order == "hold" { plant.hold_dryer() } else { plant.start_dryer(5) }
+    }
+
+    plant.run_for(5, 10, edit log)
+    expect events(log) == logged
+  }
+}

@@ -112,7 +112,8 @@ fn Sheet.note_minute(edit self, take before: Glance, after: District) {
         too_old = line.sources.filter(source => now - source.milked > milk.age_limit)
         line.trip.spoiled_by = too_old.map(source => source.farm)
       }
-      :spilled(_, _) | :turned_back(_, _) | :washed(_) | :dryer_ran_empty | :dryer_restarted => {}
+      :spilled(_, _) | :turned_back(_, _) | :washed(_) => {}
+      :dryer_ran_empty | :dryer_restarted | :dryer_held => {}
     }
   }
 }

@@ -33,7 +33,7 @@ pub fn of_district(game: Game) -> DistrictView {
   }
 }
 
-pub type DryerStatus = running | cleaning | waiting_for_milk
+pub type DryerStatus = running | cleaning | waiting_for_milk | held
 
 pub data PlantView {
   silo_liters: Int,
@@ -60,6 +60,7 @@ fn of_plant(plant: Plant, now: Minute) -> PlantView {
       if now < clean_at { view.cleaning_until = calendar.text(clean_at) }
       view.liters_to_restart = plant.restart_liters()
     }
+    :held => view.dryer = :held
   }
 
   view
