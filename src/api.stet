@@ -30,6 +30,7 @@ pub fn add_routes(edit router: http.Router<Text>) {
   router.write("DELETE /district", give_up_season)
   router.write("PUT /district/tankers/:tanker/routes", leave_routes)
   router.write("PUT /district/routes", adopt_plan)
+  router.write("PUT /district/dryer", order_dryer)
   router.write("PUT /district/clock", set_clock)
   router.write("POST /district/skip", skip_ahead)
 }
@@ -143,7 +144,11 @@ fn give_up_season(caller: SignedIn<Text>, request: Request) -> Response {
 }
 
 // Every order that a dispatcher gives goes through here, and is answered with the district.
-fn give_order(caller: SignedIn<Text>, request: Request, order: fn(edit Game, Moment)) -> Response {
+fn give_order(
+  caller: SignedIn<Text>,
+  request: Request,
+  order: fn(edit Game, Moment) fails error.Error,
+) -> Response {
   in_turn(caller, (now, time) => {
     database.write(request, caller, (state, tx) => {
       var game = access.own_game(state, access.writer_for(tx), time)
@@ -174,6 +179,19 @@ data NewPlan is Json { tankers: SentPlan }
 
 fn adopt_plan(caller: SignedIn<Text>, request: Request, new: NewPlan) -> Response {
   give_order(caller, request, (game, _) => game.adopt(sent.plan(new.tankers)))
+}
+
+data DryerOrder is Json { run: Bool }
+
+fn order_dryer(caller: SignedIn<Text>, request: Request, order: DryerOrder) -> Response {
+  give_order(caller, request, (game, _) => {
+    game.order_dryer(order.run) catch refusal {
+      fail match refusal {
+        :no_milk => error.conflict("the silo is empty", code: "no_milk")
+        :still_cleaning => error.conflict("the dryer is being cleaned", code: "still_cleaning")
+      }
+    }
+  })
 }
 
 data Skip is Json { hours: Hours }

@@ -146,6 +146,10 @@ pub fn District.adopt(edit self, plan: Plan) {
   for tanker in plan { @leave_routes(tanker.number, tanker.routes) }
 }
 
+pub fn District.order_dryer(edit self, run: Bool) {
+  if run { @plant.start_dryer(@now) } else { @plant.hold_dryer() }
+}
+
 // Plays on to `target`, or to the end of the season. Time never goes back.
 pub fn District.run_until(edit self, target: Minute) {
   claim @now == max(old @now, min(target, season_end))

@@ -88,6 +88,8 @@ pub fn Game.leave_routes(edit self, tanker: TankerNumber, take routes: Routes) {
 
 pub fn Game.adopt(edit self, plan: Plan) { @district.adopt(plan) }
 
+pub fn Game.order_dryer(edit self, run: Bool) { @district.order_dryer(run) }
+
 // Whatever the machine's clock reads for two looks, the second is the first played on.
 // Nothing calls this.
 pub fn shown_is_kept(saved: Game, first: SeasonTime, now: Moment) -> Bool {

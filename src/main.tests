@@ -634,6 +634,184 @@ test "a forecast needs no disk, and ignores an idempotency key" with scenarios {
   })
 }
 
+fn order_dryer(client: TestClient, run: Bool) -> Reply {
+  client.put("/district/dryer", json.object().put("run", run).finish())
+}
+
+fn hold_dryer(client: TestClient) -> Reply { order_dryer(client, false) }
+
+fn start_dryer(client: TestClient) -> Reply { order_dryer(client, true) }
+
+fn season_total(client: TestClient, field: Str) -> Int {
+  client.get("/district/report").int_at("season.{field}")
+}
+
+fn is_conflict(reply: Reply, code: Str) -> Bool {
+  reply.status() == 409 and reply.text_at("error") == code
+}
+
+test "a held dryer draws nothing and costs stopped time, until it's started" with scenarios {
+  with_server(() => {
+    ann = dispatcher("ann")
+    _ = skip(ann, 9)
+    held = hold_dryer(ann)
+    expect held.body == ann.get("/district").body and read_log(ann, false) == []
+    expect skip(ann, 3).json_at("plant")
+      == `{"silo_liters":5760,"silo_capacity":92160,"liters_an_hour":5760,"dryer":"held"}`
+    expect season_total(ann, "dryer_stopped_minutes") == 180
+    expect season_total(ann, "cost.total") == 9_000
+
+    started = start_dryer(ann)
+    expect started.text_at("plant.dryer") == "running" and logged(ann, "dryer_restarted") == []
+    expect started.text_at("plant.runs_empty_at") == "day 1 13:00"
+
+    _ = skip(ann, 2)
+    expect read_log(ann, false) == [
+      ("day 1 09:00", "dryer_held"),
+      ("day 1 12:00", "dryer_restarted"),
+      ("day 1 13:00", "dryer_ran_empty"),
+    ]
+    expect read_log(ann, true) == [("day 1 13:00", "dryer_ran_empty")]
+  })
+}
+
+test "an hour's hold saves a cleaning when a load is late" with scenarios {
+  with_server(() => {
+    (ann, bo) = (dispatcher("ann"), dispatcher("bo"))
+    for client in [ann, bo] { _ = send(client, [`{"leaves":"09:30","farms":[11,1]}`]) }
+    _ = skip(bo, 15)
+    expect season_total(bo, "cost.total") == 12_132
+
+    _ = skip(ann, 9)
+    _ = hold_dryer(ann)
+    _ = skip(ann, 1)
+    _ = start_dryer(ann)
+    shown = skip(ann, 5)
+    expect shown.text_at("plant.dryer") == "running" and shown.int_at("plant.silo_liters") == 745
+    expect season_total(ann, "cost.total") == 3_132
+    for client in [ann, bo] {
+      expect logged(client, "delivered")[0].starts_with("day 1 10:59")
+    }
+  })
+}
+
+test "a dryer that's waiting for milk can be started on a small load" with scenarios {
+  with_server(() => {
+    ann = dispatcher("ann")
+    _ = send(ann, [`{"leaves":"13:00","farms":[1]}`])
+    waiting = skip(ann, 15)
+    expect waiting.text_at("plant.dryer") == "waiting_for_milk"
+    expect waiting.int_at("plant.silo_liters") == 8_165
+
+    started = start_dryer(ann)
+    expect started.text_at("plant.dryer") == "running"
+    expect started.text_at("plant.runs_empty_at") == "day 1 16:26"
+
+    expect skip(ann, 1).int_at("plant.silo_liters") == 2_405
+    expect logged(ann, "dryer_restarted") == ["day 1 15:00 The dryer restarted."]
+    expect season_total(ann, "dryer_stopped_minutes") == 300
+  })
+}
+
+test "a dryer with no milk can't be started or held, and restarts by itself" with scenarios {
+  with_server(() => {
+    ann = dispatcher("ann")
+    waiting = skip(ann, 15)
+    expect waiting.text_at("plant.dryer") == "waiting_for_milk"
+    expect is_conflict(start_dryer(ann), "no_milk")
+    held = hold_dryer(ann)
+    expect held.status() == 200 and held.body == waiting.body
+
+    _ = send(ann, [`{"leaves":"15:00","farms":[11]}`])
+    _ = skip(ann, 2)
+    expect logged(ann, "dryer_restarted") == ["day 1 15:52 The dryer restarted."]
+  })
+}
+
+test "a dryer can't be started until its cleaning is finished" with scenarios {
+  with_server(() => {
+    ann = dispatcher("ann")
+    _ = send(ann, [`{"leaves":"10:00","farms":[1]}`])
+    expect skip(ann, 10).text_at("plant.cleaning_until") == "day 1 14:00"
+    expect is_conflict(start_dryer(ann), "no_milk")
+
+    expect skip(ann, 3).int_at("plant.silo_liters") == 8_165
+    cleaning = everything_shown(ann)
+    expect is_conflict(start_dryer(ann), "still_cleaning") and hold_dryer(ann).status() == 200
+    expect is_conflict(start_dryer(ann), "still_cleaning") and everything_shown(ann) == cleaning
+
+    expect skip(ann, 1).text_at("plant.dryer") == "waiting_for_milk"
+    expect start_dryer(ann).text_at("plant.dryer") == "running"
+  })
+}
+
+test "a hold that's lifted in the same minute costs nothing, and logs nothing" with scenarios {
+  with_server(() => {
+    ann = dispatcher("ann")
+    for run in [true, false, false, true] { expect order_dryer(ann, run).status() == 200 }
+    expect skip(ann, 1).int_at("plant.silo_liters") == 51_840
+    expect season_total(ann, "cost.total") == 0 and read_log(ann, false) == []
+  })
+}
+
+test "tankers unload during a hold, until the silo has no room" with scenarios {
+  with_server(() => {
+    ann = dispatcher("ann")
+    _ = send(ann, [route_a, route_b("null")])
+    _ = hold_dryer(ann)
+    full = skip(ann, 12)
+    expect full.int_at("plant.silo_liters") == 81_385
+    expect full.text_at("tankers.0.doing.what") == "waiting_to_unload"
+
+    _ = start_dryer(ann)
+    _ = skip(ann, 2)
+    expect logged(ann, "delivered")[1..] == ["day 1 13:06 Tanker 1 delivered 17,040 L."]
+  })
+}
+
+test "a hold outlasts a restart, and a forecast plays it on both sides" with scenarios {
+  with_server(() => {
+    ann = dispatcher("ann")
+    _ = hold_dryer(ann)
+    kill()
+    start([])
+    expect ann.get("/district").text_at("plant.dryer") == "held"
+
+    tried = ann.post("/district/forecast", `{"hours":2}`)
+    expect tried.text_at("district.plant.dryer") == "held"
+    expect tried.int_at("district.plant.silo_liters") == 57_600
+    expect tried.int_at("report.season.cost.total") == 6_000 and tried.int_at("saving") == 0
+
+    expect skip(ann, 2).body == tried.json_at("district")
+    expect logged(ann, "dryer_held") == ["day 1 00:00 The dryer was put on hold."]
+  })
+}
+
+test "an order to the dryer needs a true or a false, and a season that isn't over" with scenarios {
+  with_server(() => {
+    (ann, bo) = (dispatcher("ann"), sign_up("bo"))
+    for body in [`{}`, `{"run":"yes"}`, `{"run":null}`, `{"run":0}`] {
+      for client in [ann, bo] { expect client.put("/district/dryer", body).status() == 400 }
+    }
+
+    expect hold_dryer(bo).status() == 404 and hold_dryer(anonymous()).status() == 401
+    expect ann.get("/district").text_at("plant.dryer") == "running"
+
+    _ = skip(ann, 336)
+    for run in [false, true] { expect is_conflict(order_dryer(ann, run), "season_over") }
+  })
+}
+
+test "a hold that's repeated by its key doesn't undo a later start" with scenarios {
+  with_server(() => {
+    ann = dispatcher("ann")
+    retrying = ann.with_header("idempotency-key", "hold")
+    first = hold_dryer(retrying)
+    later = start_dryer(ann)
+    expect hold_dryer(retrying).body == first.body and ann.get("/district").body == later.body
+  })
+}
+
 type Step = new_routes | new_plan | skip | new_pace | go_away | lose_power
 type Steps = List<Step> where it.size <= 12
 
@@ -1171,6 +1349,7 @@ fn set_up_customer(name: Str) -> Customer {
   expect leave_routes(owner, 1, `{"leaves":"00:30","farms":[1,2]}`).status() == 200
   expect adopt(owner, plan_of([(2, [route_a]), (3, [route_c])])).status() == 200
   expect try_plan(owner, plan_of([(1, [route_a]), (2, [route_c])]), 1).status() == 200
+  expect hold_dryer(owner).status() == 200
   expect owner.put("/district/clock", `{"pace":1}`).status() == 200
   Customer { people: [owner], leavers: [(spare, spare.new_request("POST", "/logout", ""))] }
 }
@@ -1196,6 +1375,7 @@ fn pry(outsider: TestClient) {
   _ = leave_routes(outsider, 1, "")
   _ = try_plan(outsider, "[]", 12)
   _ = adopt(outsider, plan_of([(1, [])]))
+  _ = hold_dryer(outsider)
   for path in ["/join", "/login"] {
     _ = outsider.post(path, `{"name":"ann","password":"a wrong guess"}`)
   }
