@@ -157,8 +157,8 @@ fn give_order(
       state.games.put(tx.user_id, Private(tx.user_id, game))
       http.json_of(200, views.of_district(game))
     }) catch refusal {
-      // This refusal tells the time, and saves nothing.
-      if refusal.code == "season_over" { note_shown(caller, time) }
+      // These tell how far the season has got, and save nothing.
+      if refusal.code is "season_over" | "no_milk" | "still_cleaning" { note_shown(caller, time) }
       fail refusal
     }
   })

@@ -1131,6 +1131,21 @@ test "a season stays over once an order has been refused for that" with scenario
   })
 }
 
+test "a dryer stays stopped once a start has been refused" with scenarios {
+  with_server(() => {
+    ann = dispatcher("ann")
+    _ = send(ann, [`{"leaves":"10:00","farms":[1]}`])
+    _ = ann.put("/district/clock", `{"pace":60}`)
+    (away, code, time) =
+      each((10m, "no_milk", "day 1 10:00"), (12m, "still_cleaning", "day 1 12:00"))
+    wait(away)
+    expect is_conflict(start_dryer(ann), code)
+
+    move_clock(-5m)
+    expect time_shown(ann) == time and is_conflict(start_dryer(ann), code)
+  })
+}
+
 test "a forecast counts as showing the time that it starts from, and the clock runs on"
     with scenarios {
   with_server(() => {
