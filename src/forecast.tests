@@ -16,7 +16,9 @@ fn random_minutes(model: Model, plan: Plan, edit rng: random.Rng) -> Size {
 
 test "a forecast shows what the model has, and then comes true" (seed: Seed, orders_seed: Int) {
   var game = Game(seed, "first"), model = Model(seed), rng = random.new(orders_seed)
+  orders_dryer = rng.below(2) == 0
   while not game.district.is_over() {
+    if orders_dryer { model.give_random_dryer_orders(edit game, edit rng) }
     plan = model.random_plan(edit rng)
     minutes = random_minutes(model, plan, edit rng)
     shown = of_plan(game, plan, minutes)

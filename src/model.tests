@@ -6,6 +6,7 @@ import random
 import ./calendar { Day, TimeOfDay }
 import ./district { District, Plan, TankerRoutes }
 import ./farms { Farm, FarmNumber }
+import ./game { Game }
 import ./logbook { Entry, Event, Totals }
 import ./roster { Days, Route, Routes, Stops }
 
@@ -53,6 +54,8 @@ pub data Truck {
   docket: Int = 0,  // its latest trip's position in `dockets`
 }
 
+pub type DryerMinute = drying | on_hold | idle
+
 pub data Model {
   seed: Int,
   farms: List<Farm>,  // as they were invented, so their tanks are always empty
@@ -64,6 +67,8 @@ pub data Model {
   bay_queue: List<Int> = [],
   wash_queue: List<Int> = [],
   stopped_at: Int? = none,
+  is_held: Bool = false,
+  last_minute: DryerMinute = :drying,
   totals: Totals,
   midnights: List<Totals> = [],
   entries: List<Entry> = [],
@@ -124,6 +129,21 @@ pub fn Model.adopt(edit self, plan: Plan) {
     }
   }
 }
+
+// Returns the code that the order is refused with, if it is.
+pub fn Model.order_dryer(edit self, run: Bool) -> Text? {
+  if not run {
+    @is_held = @stopped_at is none
+    return none
+  }
+
+  if @silo == 0 { return "no_milk" }
+  if @is_cleaning() { return "still_cleaning" }
+  (@stopped_at, @is_held) = (none, false)
+  none
+}
+
+pub fn Model.is_cleaning(self) -> Bool { @stopped_at is some(stopped) and @now - stopped < 240 }
 
 pub fn Model.run_until(edit self, target: Int) {
   while @now < min(target, 20_160) {
@@ -289,14 +309,23 @@ fn Model.spend_minute(edit self, index: Int) {
 }
 
 fn Model.dry(edit self) {
-  if @stopped_at is some(stopped) {
-    if @now - stopped < 240 or @silo < 120 * @draw {
-      @totals.dryer_stopped_minutes += 1
-      return
-    }
+  if not @is_cleaning() and @silo >= 120 * @draw { @stopped_at = none }
+  spent: DryerMinute = if @is_held {
+    :on_hold
+  } else if @stopped_at is none {
+    :drying
+  } else {
+    :idle
+  }
 
-    @stopped_at = none
-    @note(:dryer_restarted)
+  if replace(edit @last_minute, spent) != spent {
+    if spent is :on_hold { @note(:dryer_held) }
+    if spent is :drying { @note(:dryer_restarted) }
+  }
+
+  if spent is not :drying {
+    @totals.dryer_stopped_minutes += 1
+    return
   }
 
   @totals.processed += min(@draw, @silo)
@@ -410,6 +439,16 @@ pub fn Model.random_plan(self, edit rng: random.Rng) -> Plan {
   }
 
   plan
+}
+
+// Gives the dryer up to three orders in one minute, and expects the game to refuse the same ones.
+pub fn Model.give_random_dryer_orders(edit self, edit played: Game, edit rng: random.Rng) {
+  for _ in 0..rng.between(0, 3) {
+    run = rng.below(3) > 0
+    var refusal: Text? = none
+    played.order_dryer(run) catch why { refusal = why.name }
+    expect refusal == @order_dryer(run)
+  }
 }
 
 // Expects the game to have the same history as the model, and the same milk in each tank.

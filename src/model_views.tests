@@ -40,16 +40,21 @@ pub fn district(model: Model, pace: Int) -> DistrictView {
 }
 
 fn plant(model: Model) -> PlantView {
-  is_cleaning = model.stopped_at is some(stopped) and model.now - stopped < 240
-  is_running = model.stopped_at is none
+  (is_cleaning, is_stopped) = (model.is_cleaning(), model.stopped_at is not none)
+  is_running = not is_stopped and not model.is_held
   PlantView {
     silo_liters: model.silo,
     silo_capacity: model.draw * 960,
     liters_an_hour: model.draw * 60,
-    dryer: if is_running { :running } else if is_cleaning { :cleaning } else { :waiting_for_milk },
+    dryer: match (is_stopped, is_cleaning, model.is_held) {
+      (_, _, true) => :held
+      (_, true, _) => :cleaning
+      (true, _, _) => :waiting_for_milk
+      else => :running
+    },
     runs_empty_at: if is_running { time(model.silo_runs_out()) } else { none },
     cleaning_until: if is_cleaning { model.stopped_at.map(at => time(at + 240)) } else { none },
-    liters_to_restart: if is_running { none } else { model.draw * 120 },
+    liters_to_restart: if is_stopped { model.draw * 120 } else { none },
   }
 }
 

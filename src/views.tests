@@ -61,3 +61,31 @@ test "an overworked tanker keeps, drops and drives the trips that the model does
     model.audit(game.district)
   }
 }
+
+// Orders often come as something happens, or in the last minute of a cleaning or the first after
+// it.
+test "a dryer that's held and started does what the model's does" (seed: Seed, orders_seed: Int) {
+  var game = Game(seed, "first"), model = Model(seed), rng = random.new(orders_seed)
+  while not game.district.is_over() {
+    (tanker, routes) = model.random_orders(edit rng)
+    game.leave_routes(tanker, routes)
+    model.leave_routes(tanker, routes)
+    model.give_random_dryer_orders(edit game, edit rng)
+    expect of_district(game) == model_views.district(model, 0)
+
+    target = match model.stopped_at {
+      some(stopped) if model.is_cleaning() => stopped + rng.between(239, 240)
+      else => next_look(model, edit rng)
+    }
+
+    game.skip(target - model.now)
+    model.run_until(target)
+    model.audit(game.district)
+    expect report.of_district(game.district) == model_views.report(model)
+  }
+
+  for only_trouble in [false, true] {
+    shown = log_view.page(game.district, 0, 100_000, only_trouble).entries
+    expect shown.map(entry => (entry.at, entry.what)) == model_views.log(model, only_trouble)
+  }
+}
