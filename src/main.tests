@@ -812,7 +812,7 @@ test "a hold that's repeated by its key doesn't undo a later start" with scenari
   })
 }
 
-type Step = new_routes | new_plan | skip | new_pace | go_away | lose_power
+type Step = new_routes | new_plan | order_dryer | skip | new_pace | go_away | lose_power
 type Steps = List<Step> where it.size <= 12
 
 data SentRoute is Json { leaves: Text, farms: List<Int>, days: List<Int>? }
@@ -844,6 +844,17 @@ fn try_random_plan(client: TestClient, model: Model, pace: Int, edit rng: random
   }
 
   plan
+}
+
+// Holds or starts the dryer, and expects the model's answer.
+fn order_dryer_at_random(client: TestClient, edit model: Model, pace: Int, edit rng: random.Rng) {
+  run = rng.below(2) == 0
+  refusal: Text? = if model.now == 20_160 { "season_over" } else { model.order_dryer(run) }
+  reply = order_dryer(client, run)
+  match refusal {
+    some(code) => expect is_conflict(reply, code)
+    none => expect reply.body == json.encode(model_views.district(model, pace))
+  }
 }
 
 // Reads the whole log, a page at a time.
@@ -879,6 +890,7 @@ test "the server shows what the model has" (seed: Seed, steps: Steps, orders_see
           expect adopt(ann, sent_plan(plan)).status() == status
           if status == 200 { model.adopt(plan) }
         }
+        :order_dryer => order_dryer_at_random(ann, edit model, pace, edit rng)
         :skip => {
           hours = rng.between(1, 100)
           body = json.object().put("hours", hours).finish()
@@ -944,6 +956,8 @@ type Move =
   | recall_tanker_1
   | forecast
   | swap_tankers
+  | hold_dryer
+  | start_dryer
   | give_up
   | restart
 
@@ -964,6 +978,8 @@ fn make_move(client: TestClient, move: Move) -> (Int, Text) {
     :recall_tanker_1 => send_routes(client, 1, [])
     :forecast => try_plan(client, "[]", 1)
     :swap_tankers => adopt(client, sent_plan(tanker_2_for_1))
+    :hold_dryer => hold_dryer(client)
+    :start_dryer => start_dryer(client)
     :give_up => client.delete("/district")
     :restart => client.post("/district", `{"seed":7}`)
   }
@@ -991,6 +1007,9 @@ fn model_move(edit season: Model?, move: Move) -> (Int, Text) {
       return (200, json.encode(model_views.district(ahead, 0)))
     }
     :swap_tankers => model.adopt(tanker_2_for_1)
+    :hold_dryer | :start_dryer => if model.order_dryer(move is :start_dryer) is not none {
+      return (409, "")
+    }
     :give_up => {
       season = none
       return (204, "")
@@ -1236,6 +1255,7 @@ type Act =
   | see_map
   | see_forecast
   | send_routes
+  | order_dryer
   | skip
   | set_pace
   | next_season
@@ -1264,6 +1284,7 @@ fn Player.act(edit self, act: Act, step: Int, edit rng: random.Rng) {
       reply = send_routes(@client, tanker, routes)
       if not is_over { @model.leave_routes(tanker, routes) }
     }
+    :order_dryer => order_dryer_at_random(@client, edit @model, @pace, edit rng)
     :skip => {
       reply = skip(@client, 1)
       if not is_over { @clock_minute += 60 }
@@ -1354,6 +1375,41 @@ test "whatever fails, an acknowledged skip is kept and a retry doesn't skip twic
 
     for hours in [1, 2] { expect skip_hours(ann, hours).status() == 200 }
     expect ann.get("/district").text_at("now") == "day 1 03:00"
+  })
+}
+
+// A hold races a skip, with a crash, a power loss or a disk fault at each write and sync in turn.
+test "whatever fails, an acknowledged hold is kept, and is logged once" with scenarios {
+  with_server(() => {
+    ann = dispatcher("ann")
+    replies =
+      simulate(() => tasks.map_index(2, i => if i == 0 { hold_dryer(ann) } else { skip(ann, 1) }))
+    kept = ann.get("/district")
+    if replies[0].end is :status(200) {
+      expect kept.json_at("plant") == replies[0].json_at("plant")
+    }
+
+    is_held = kept.text_at("plant.dryer") == "held"
+    drawn = kept.int_at("plant.silo_liters") - skip(ann, 1).int_at("plant.silo_liters")
+    expect drawn == if is_held { 0 } else { 5_760 }
+    expect read_log(ann, false).map(entry => entry.1) == if is_held { ["dryer_held"] } else { [] }
+  })
+}
+
+test "a hold and a start each last while the server is down and the clock runs" with scenarios {
+  with_server(() => {
+    ann = dispatcher("ann")
+    _ = ann.put("/district/clock", `{"pace":6}`)
+    for (run, liters) in [(false, 57_600), (true, 51_840)] {
+      expect order_dryer(ann, run).status() == 200
+      power_loss()
+      wait(10m)
+      start([])
+      expect ann.get("/district").int_at("plant.silo_liters") == liters
+    }
+
+    expect read_log(ann, false)
+      == [("day 1 00:00", "dryer_held"), ("day 1 01:00", "dryer_restarted")]
   })
 }
 
