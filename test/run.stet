@@ -12,7 +12,7 @@ data Route { leaves: Text, farms: List<Int>, days: List<Int>, km: Int }
 data Routes is Json { routes: List<Route> }
 data Tanker { number: Int, routes: List<Route> }
 data Plan is Json { tankers: List<Tanker> }
-data Season { km_driven: Int }
+data Season { km_driven: Int, liters_processed: Int }
 data Report is Json { is_over: Bool, season: Season }
 data Entry { what: Text }
 data LogPage is Json { entries: List<Entry> }
@@ -74,6 +74,17 @@ fn main() {
   _ = exec.stop(server, :kill, 0s)
   server = start()
   if api.get_json<Report>("/district/report") != report { panic("the season is lost") }
+
+  // The same plan again, with the dryer held all season and the server killed in between.
+  _ = api.request("/district", web.Request { method: "DELETE" })
+  _ = api.post("/district", :json(`{"seed":7}`))
+  _ = api.request("/district/routes", web.Request { method: "PUT", body: :json(plan) })
+  _ = api.request("/district/dryer", web.Request { method: "PUT", body: :json(`{"run":false}`) })
+  _ = exec.stop(server, :kill, 0s)
+  server = start()
+  _ = api.post("/district/skip", :json(`{"hours":336}`))
+  held = api.get_json<Report>("/district/report")
+  if not held.is_over or held.season.liters_processed != 0 { panic("the held dryer drew milk") }
 
   // On Windows, :term is a kill.
   stopped = exec.stop(server, :term, 10s)

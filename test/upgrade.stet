@@ -53,5 +53,11 @@ fn main() {
     expect_overdue(api.request("/district/tankers/1/routes", put), overdue)
   }
 
+  // By 03:00 a load has restarted the dryer, so it can be held.
+  _ = api.post("/district/skip", :json(`{"hours":3}`))
+  held = api.request("/district/dryer", web.Request { method: "PUT", body: :json(`{"run":false}`) })
+  dryer = json.parse(held.body).at("plant").at("dryer").text()
+  if dryer != "held" { panic("the dryer is {dryer}") }
+
   _ = exec.stop(server, :term, 10s)
 }
