@@ -35,6 +35,20 @@ pub type District {
   claim every method {
     if (old self).has_kept_rules() { @has_kept_rules() }
   }
+  // No order gets a dryer out of its cleaning.
+  claim every method {
+    if old @plant.dryer is :stopped(clean_at) and @now < clean_at {
+      @plant.dryer == :stopped(clean_at)
+    }
+  }
+  // A held dryer draws no milk, and each minute that passes counts as stopped.
+  claim every method {
+    if old @plant.dryer is :held {
+      @log.totals.processed == old @log.totals.processed
+        and @log.totals.dryer_stopped_minutes - old @log.totals.dryer_stopped_minutes
+          == @now - old @now
+    }
+  }
 
 pub District is Equal
 
@@ -118,6 +132,8 @@ pub fn District.follows(self, earlier: District) -> Bool {
 
 // A trip that's under way is finished as it was planned.
 pub fn District.leave_routes(edit self, tanker: TankerNumber, take routes: Routes) {
+  claim @plant == old @plant
+
   @tankers[tanker - 1].roster.replace_routes(routes)
 }
 
@@ -147,6 +163,16 @@ pub fn District.adopt(edit self, plan: Plan) {
 }
 
 pub fn District.order_dryer(edit self, run: Bool) {
+  // Only the dryer changes, and only if it's told to do what it isn't doing.
+  claim self == District { ..old self, plant: @plant } and @plant.silo == old @plant.silo
+  claim if fails or run == (old @plant.dryer is :running) { self == old self }
+  claim if succeeds and run { @plant.dryer is :running }
+  claim if not run and old @plant.dryer is :running { @plant.dryer is :held }
+
+  // A start is refused just when the silo is empty or a cleaning isn't finished. A hold never is.
+  spec is_cleaning = old @plant.dryer is :stopped(clean_at) and old @now < clean_at
+  claim fails == (run and (old @plant.silo == 0 or is_cleaning))
+
   if run { @plant.start_dryer(@now) } else { @plant.hold_dryer() }
 }
 
@@ -154,6 +180,9 @@ pub fn District.order_dryer(edit self, run: Bool) {
 pub fn District.run_until(edit self, target: Minute) {
   claim @now == max(old @now, min(target, season_end))
   claim (old self).played_until(@now) == some(self)
+
+  // Time alone neither holds the dryer nor lifts a hold.
+  claim (@plant.dryer is :held) == (old @plant.dryer is :held)
 
   // Whatever else happens, a dryer that's being cleaned stays stopped until that's finished.
   claim if old @plant.dryer is :stopped(clean_at) and @now <= clean_at {
@@ -171,6 +200,7 @@ fn District.play_minute(edit self) {
   require not @is_over()
   claim @now == old @now + 1
   claim @log.adds_entries_to(old @log, old @now)
+  claim (@plant.dryer is :held) == (old @plant.dryer is :held)
   claim if old @plant.dryer is :stopped(clean_at) and @now <= clean_at {
     @plant.dryer == :stopped(clean_at) and @log.totals.processed == old @log.totals.processed
   }

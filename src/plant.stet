@@ -66,6 +66,8 @@ pub fn Plant.start_dryer(edit self, now: Minute) {
 }
 
 fn Plant.switch_dryer(edit self, dryer: Dryer) {
+  proved require @silo > 0
+
   if @before_orders is none { @before_orders = @dryer }
   @dryer = dryer
 }
@@ -82,12 +84,19 @@ pub fn Plant.run_dryer(edit self, now: Minute, edit log: Logbook) {
     @dryer == if @silo == 0 { :stopped(now + 1 + 4 * 60) } else { :running }
   }
 
-  // It restarts as soon as it's clean and has two hours' milk, and never sooner.
+  // A held one stands, however much milk there is. Nothing but an order holds it or lifts a hold.
+  claim (@dryer is :held) == (old @dryer is :held)
+  claim if old @dryer is :held {
+    @silo == old @silo
+      and log.totals.dryer_stopped_minutes == old log.totals.dryer_stopped_minutes + 1
+  }
+
+  // Left to itself, it restarts as soon as it's clean and has two hours' milk, and never sooner.
   claim if old @dryer is :stopped(clean_at) {
     if now >= clean_at and old @silo >= 2 * 60 * @draw {
       @dryer is :running
     } else {
-      self == old self
+      self == Plant { ..old self, before_orders: none }
     }
   }
 
