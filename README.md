@@ -83,7 +83,8 @@ call /district/report | jq .season.cost.total
 # 77843
 ```
 
-A forecast comes true if you adopt its plan at its `from`, so stop the clock while you plan. It has:
+A forecast plays the dryer as you've left it. It comes true if you adopt its plan at its `from`, and
+give no other routes and no order to the dryer, so stop the clock while you plan. It has:
 
 | Field | What it is |
 |-|-|
@@ -100,6 +101,34 @@ to the plant. Each of its `stops` has the `farm`, the time it's `at`, the `liter
 unloading began, the load was refused, or it came home empty. A rejected load's `spoiled_by` lists the
 farms whose milk in it was too old. A time that hasn't come is left out.
 
+## Holding the dryer
+In a new district 7 the silo runs empty at 10:00, and this load isn't in until 10:59. Left alone, the
+dryer would be cleaned for 4 hours, and the cost at 15:00 would be $12,132. Hold it for an hour instead.
+
+```sh
+call /district -X DELETE
+call /district --json '{"seed": 7}' | jq .now
+call /district/tankers/1/routes -X PUT --json '{"routes": [{"leaves": "09:30", "farms": [11, 1]}]}' | jq .now
+
+call /district/skip --json '{"hours": 9}' | jq .now
+call /district/dryer -X PUT --json '{"run": false}' | jq .plant.dryer
+# "held"
+call /district/skip --json '{"hours": 1}' | jq .now
+call /district/dryer -X PUT --json '{"run": true}' | jq .plant.dryer
+# "running"
+call /district/skip --json '{"hours": 5}' | jq .now
+call /district/report | jq .season.cost.total
+# 3132
+```
+
+A held dryer draws nothing until you start it, and that costs as stopped time. Tankers unload as usual.
+You can also start a dryer that's waiting for milk, on however little there is. A start gets 409
+`no_milk` if the silo is empty, or else `still_cleaning` if a cleaning isn't finished. Holding a dryer
+that isn't running, or starting one that is, changes nothing.
+
+The log has `dryer_held` for the first minute of a hold, and `dryer_restarted` for the first in which it
+draws again, once that minute has been played. Neither is trouble.
+
 ## The game
 - **Farms** milk at 06:00 and 16:00. Yields start at 90% of the peak, and are highest on days 7 to
   9. Every tank holds a day's milk, but only some hold two, and what doesn't fit is spilled.
@@ -112,7 +141,8 @@ farms whose milk in it was too old. A time that hasn't come is left out.
   room for the whole load. Milk ages in that queue, and a load that passes 48 hours is refused.
 - **The wash** takes one tanker at a time, for 45 minutes, after every third load or a refused one.
 - **The dryer** draws the same amount every minute, from a silo that holds 16 hours' worth and starts
-  with 10. If it runs empty it's cleaned for 4 hours, and then restarts once it has 2 hours' milk.
+  with 10. If it runs empty it's cleaned for 4 hours, and then restarts once it has 2 hours' milk,
+  or when you start it. You can hold it to save a cleaning.
 - **Your score** is the cost: $3 a kilometer, $1 a lost liter, and $3,000 an hour for a stopped dryer.
 
 ## The API
@@ -128,6 +158,7 @@ minutes after logging in, that needs the `password` again.
 | `PUT /district/tankers/N/routes` | Replaces the `routes` of tanker 1, 2 or 3, up to 112. Each has the time that it `leaves` and its `farms` in order, and is driven daily unless it lists its `days`. A whole-number `km` is ignored, so you can send routes back as they were shown |
 | `POST /district/forecast` | Shows what would happen if you adopted a plan's `tankers` now, and then skipped `hours`, from 1 to 336. Without `tankers` it plays your present routes, and without `hours` it runs to the season's end. It changes nothing |
 | `PUT /district/routes` | Adopts a plan. It takes `tankers`, as in `[{"number": 1, "routes": […]}]`, and replaces all of their routes at one minute, or none if anything is refused. A tanker that isn't listed keeps its routes |
+| `PUT /district/dryer` | Holds a running dryer if `run` is `false`, and starts a standing one if it's `true`, from the present minute |
 | `PUT /district/clock` | Sets the `pace`, in game minutes to a real minute, up to 1440. At 24 a day takes an hour, and 0 stops the clock |
 | `POST /district/skip` | Plays the next `hours` at once |
 | `GET /district/report` | Gives the distance, the milk, the dryer's stopped time and the cost, for the season and for each day |
@@ -165,7 +196,13 @@ undo what was only looked at, if the clock was set back or an order was answered
   use, or one of them doesn't fit in the silo.
 - At a milking, a farmer dumps the tank if it's too old, and only then. Only a full tank spills.
 - A dryer that empties the silo stops for a full 4 hours, and processes nothing in that time. In no
-  season does it restart sooner. It restarts once it's clean and has 2 hours' milk.
+  season does it restart sooner, whatever the orders. Left to itself, it restarts once it's clean and
+  has 2 hours' milk.
+- A held dryer processes no milk, and each of its minutes counts as stopped. Neither time nor new routes
+  hold a dryer or lift a hold.
+- A hold leaves a running dryer held, and a start leaves it running. A start is refused just when the
+  silo is empty or a cleaning isn't finished. An order that's refused, or isn't needed, changes nothing
+  in the district.
 - A trip that falls due joins its tanker's overdue trips, moves none of them, and is never among them
   twice. New routes keep it if they list it on a day on which it's recorded as having fallen due.
 - A district comes out the same whether it's played to a given minute at once or with stops.
@@ -189,6 +226,9 @@ say nothing of whether a reply describes its district rightly, or of how long th
 
 The rules about the queue and about restarting are proved for one minute's work. That the queue and
 the dryer are worked in every minute is only tested.
+
+That a hold outlasts a restart, when the log tells of a hold or a start, and the codes that a start is
+refused with, are only tested. So is that a season with no order to the dryer comes out as it used to.
 
 The rules about overdue trips are proved for one order or one minute. That such a trip is then
 driven, that it's cancelled when it should be, and that old districts' trips are carried over, are
