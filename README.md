@@ -185,61 +185,60 @@ So a look while the machine's date is far ahead can end a season, even if the da
 undo what was only looked at, if the clock was set back or an order was answered 503 `unsure`.
 
 ## What's proved
+**Milk**
 - Every liter milked is in a farm's tank, a tanker or the silo, or was processed, spilled, dumped or
   rejected. That holds after every minute, and of the season's figures in the report.
 - No tank, tanker or silo holds more than its capacity, or less than nothing.
-- All season, whatever the orders, a farm's milk is as old as the first milking since its tank was
-  emptied, and a load is as old as the oldest milk that went into it. The plant never takes a load
-  that's over 48 hours old, and never refuses a younger one. The silo gets no milk but its opening
-  stock and those deliveries.
+- A farm's milk is as old as the first milking since its tank was emptied, and a load is as old as the
+  oldest milk that went into it.
+- The plant never takes a load that's over 48 hours old, and never refuses a younger one. The silo gets
+  no milk but its opening stock and those deliveries.
 - Every load in the queue that's too old is refused whole. The others wait only while the bay is in
   use, or one of them doesn't fit in the silo.
 - At a milking, a farmer dumps the tank if it's too old, and only then. Only a full tank spills.
-- A dryer that empties the silo stops for a full 4 hours, and processes nothing in that time. In no
-  season does it restart sooner, whatever the orders. Left to itself, it restarts once it's clean and
-  has 2 hours' milk.
+
+**The dryer**
+- A dryer that empties the silo processes nothing for a full 4 hours, whatever you order. Left to
+  itself, it restarts once it's clean and has 2 hours' milk.
 - A held dryer processes no milk, and each of its minutes counts as stopped. Neither time nor new routes
   hold a dryer or lift a hold.
-- A hold leaves a running dryer held, and a start leaves it running. A start is refused just when the
-  silo is empty or a cleaning isn't finished. An order that's refused, or isn't needed, changes nothing
-  in the district.
+- A hold puts a running dryer on hold. During the season, a start leaves the dryer running, and is
+  refused just when the silo is empty or a cleaning isn't finished.
+- A hold or a start that's refused, or isn't needed, changes nothing in the district.
+
+**Routes, plans and forecasts**
 - A trip that falls due joins its tanker's overdue trips, moves none of them, and is never among them
   twice. New routes keep it if they list it on a day on which it's recorded as having fallen due.
-- A district comes out the same whether it's played to a given minute at once or with stops.
+- Adopting a plan gives each tanker that it lists those routes. No time passes, no other tanker changes,
+  and nor does a trip that's under way.
 - A forecast's district, report, saving and trouble are those that you'd get by adopting its plan at its
   `from` and skipping ahead. Each overdue trip that the plan would cancel is in its `cancels`.
 - Asking for a forecast changes no saved district.
-- Adopting a plan gives each tanker that it lists those routes. No time passes, no other tanker changes,
-  and nor does a trip that's under way.
-- Given the time that a season was last shown at, a look plays on from what was shown then, whatever
-  the machine's clock reads. Another season's time never moves it.
-- No request changes a saved district's past, short of giving it up. Its time doesn't go back, its
-  log's entries and closed days stay as they are, no total falls, and nothing is added for an earlier
-  time. Every save checks this too.
+
+**Time and privacy**
+- A district comes out the same whether it's played to a given minute at once or with stops.
+- As long as the server remembers the time that you were last shown, your next look carries on from
+  there, whatever the machine's clock reads. A time from another season has no effect.
+- No request changes a district's past as it was last saved, short of giving it up. Its time doesn't go
+  back, its log's entries and finished days stay as they are, no total falls, and nothing is added for
+  an earlier time. Every save checks this too.
 - Only its owner can read or change a district. Other people's districts make no difference to the
   one that's fetched for you, or to the refusal if you have none.
 
-**Where the proofs stop.** They cover the calls that return, and don't rule out a panic. They trust
-the server library's sign-in and store. The rules about a whole season start from a new district,
-and aren't checked again when a saved one is read. Apart from the report's balance of liters, they
-say nothing of whether a reply describes its district rightly, or of how long that takes.
-
-The rules about the queue and about restarting are proved for one minute's work. That the queue and
-the dryer are worked in every minute is only tested.
-
-That a hold outlasts a restart, when the log tells of a hold or a start, and the codes that a start is
-refused with, are only tested. So is that a season with no order to the dryer comes out as it used to.
-
-The rules about overdue trips are proved for one order or one minute. That such a trip is then
-driven, that it's cancelled when it should be, and that old districts' trips are carried over, are
-only tested.
-
-The proofs about forecasts and plans start from a plan that has been read from its request, and a
-district that has been brought up to the present. The run sheet, that `cancels` lists no other trips,
-and that a plan is saved whole or not at all across a crash, are only tested.
-
-The proof about the past compares one save with the next, and only an order saves. That the server
-remembers each time that it shows, and starts every later look and order from it, is only tested.
+**Where the proofs stop.** They don't rule out a panic or a slow reply, and they trust the server
+library's sign-in and store. The rules about a whole season start from a new district, and aren't
+checked again when a saved one is read. These parts of the rules above are only tested:
+- **That your order reaches the game.** The proofs say what the game does with routes, a plan, a hold or
+  a start. They don't say that your request is read rightly, passed on at the present minute and saved,
+  so nor that a hold or a whole plan outlasts a crash. A forecast's request is no different.
+- **That a reply describes the district rightly,** apart from the report's balance of liters. That
+  includes costs, the run sheet, a refusal's code, and that `cancels` lists no other trips.
+- **That no work is skipped.** The rules about milking, the queue, restarting and trips that fall due
+  are proved for each time that the work is done, but not that it's done whenever it's due.
+- **What becomes of an overdue trip:** that it's driven, is cancelled when it should be, and is carried
+  over from an old save.
+- **That the server remembers each time that it shows,** and starts later looks and orders from it.
+  Until your next order is saved, that's all that protects what you've only looked at.
 
 ## What's only tested
 - Yields, driving, that a route which falls due is driven once, the order of the queues and of the
@@ -248,6 +247,8 @@ remembers each time that it shows, and starts every later look and order from it
 - What's shown. Each field of the district and the report is compared with the model, and so are the
   time and kind of each log entry, and a forecast's run sheet and `cancels`. The log's sentences and the
   map have tests of their own.
+- When the log tells of a hold or a start, and that a season with no order to the dryer comes out as
+  it did before there were such orders.
 - The clock, including steps either way in the machine's, crashes and disk faults, and that
   simultaneous requests are answered as if they had come one at a time.
 - That no route's reply, including those for joining and logging in, tells an outsider about your
