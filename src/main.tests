@@ -745,6 +745,70 @@ test "a dryer can't be started until its cleaning is finished" with scenarios {
   })
 }
 
+// It's 14:00, so the dryer's cleaning has just ended. Tanker 1 has brought these farms' milk.
+fn as_a_cleaning_ends(farms: Str) -> TestClient {
+  ann = dispatcher("ann")
+  _ = send(ann, ["\{\"leaves\":\"09:30\",\"farms\":{farms}}"])
+  _ = skip(ann, 14)
+  ann
+}
+
+fn dryer_entries(client: TestClient) -> List<(Text, Text)> {
+  read_log(client, false).filter(entry => entry.1.starts_with("dryer_"))
+}
+
+test "a dryer that's clean and has two hours' milk is shown as running" with scenarios {
+  with_server(() => {
+    running = `{"silo_liters":23785,"silo_capacity":92160,"liters_an_hour":5760,`
+      + `"dryer":"running","runs_empty_at":"day 1 18:08"}`
+
+    ann = as_a_cleaning_ends("[11,1]")
+    expect ann.get("/district").json_at("plant") == running and logged(ann, "dryer_restarted") == []
+
+    plan = plan_of([(1, [`{"leaves":"09:30","farms":[11,1]}`])])
+    expect try_plan(dispatcher("bo"), plan, 14).json_at("district.plant") == running
+  })
+}
+
+test "a dryer can be held in the minute that its cleaning ends" with scenarios {
+  with_server(() => {
+    ann = as_a_cleaning_ends("[11,1]")
+    expect hold_dryer(ann).text_at("plant.dryer") == "held"
+    expect skip(ann, 2).int_at("plant.silo_liters") == 23_785
+    expect season_total(ann, "dryer_stopped_minutes") == 360
+    expect season_total(ann, "cost.total") == 18_132
+    expect dryer_entries(ann) == [("day 1 10:00", "dryer_ran_empty"), ("day 1 14:00", "dryer_held")]
+    expect start_dryer(ann).text_at("plant.runs_empty_at") == "day 1 20:08"
+  })
+}
+
+test "a dryer restarts as its cleaning ends, unless it's left on hold" with scenarios {
+  with_server(() => {
+    ann = as_a_cleaning_ends("[11,1]")
+    for order in each("", "start", "hold start").words() {
+      expect order_dryer(ann, order == "start").status() == 200
+    }
+
+    expect skip(ann, 1).int_at("plant.silo_liters") == 18_025
+    expect season_total(ann, "cost.total") == 12_132
+    expect dryer_entries(ann)
+      == [("day 1 10:00", "dryer_ran_empty"), ("day 1 14:00", "dryer_restarted")]
+  })
+}
+
+test "a hold changes nothing while a clean dryer has too little milk" with scenarios {
+  with_server(() => {
+    ann = as_a_cleaning_ends("[1]")
+    waiting = ann.get("/district")
+    expect waiting.text_at("plant.dryer") == "waiting_for_milk"
+    expect waiting.int_at("plant.silo_liters") == 8_165
+
+    held = hold_dryer(ann)
+    expect held.status() == 200 and held.body == waiting.body
+    expect skip(ann, 1).text_at("plant.dryer") == "waiting_for_milk"
+  })
+}
+
 test "a hold that's lifted in the same minute costs nothing, and logs nothing" with scenarios {
   with_server(() => {
     ann = dispatcher("ann")
