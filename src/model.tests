@@ -133,7 +133,7 @@ pub fn Model.adopt(edit self, plan: Plan) {
 // Returns the code that the order is refused with, if it is.
 pub fn Model.order_dryer(edit self, run: Bool) -> Text? {
   if not run {
-    @is_held = @stopped_at is none
+    if not @is_idle() { (@stopped_at, @is_held) = (none, true) }
     return none
   }
 
@@ -144,6 +144,11 @@ pub fn Model.order_dryer(edit self, run: Bool) -> Text? {
 }
 
 pub fn Model.is_cleaning(self) -> Bool { @stopped_at is some(stopped) and @now - stopped < 240 }
+
+// Whether the dryer is being cleaned, or has been and still lacks two hours' milk.
+pub fn Model.is_idle(self) -> Bool {
+  @is_cleaning() or (@stopped_at is not none and @silo < 120 * @draw)
+}
 
 pub fn Model.run_until(edit self, target: Int) {
   while @now < min(target, 20_160) {
@@ -309,7 +314,7 @@ fn Model.spend_minute(edit self, index: Int) {
 }
 
 fn Model.dry(edit self) {
-  if not @is_cleaning() and @silo >= 120 * @draw { @stopped_at = none }
+  if not @is_idle() { @stopped_at = none }
   spent: DryerMinute = if @is_held {
     :on_hold
   } else if @stopped_at is none {
@@ -353,9 +358,9 @@ pub fn Model.first_losses(self) -> List<Int?> {
   })
 }
 
-// When the dryer would stop, if no more milk came.
+// When a running dryer would stop, if no more milk came.
 pub fn Model.silo_runs_out(self) -> Int {
-  var unfed = Model { ..self, entries: [] }
+  var unfed = Model { ..self, entries: [], stopped_at: none }
   loop {
     if unfed.stopped_at is some(stopped) { return stopped }
     unfed.dry()

@@ -40,7 +40,7 @@ pub fn district(model: Model, pace: Int) -> DistrictView {
 }
 
 fn plant(model: Model) -> PlantView {
-  (is_cleaning, is_stopped) = (model.is_cleaning(), model.stopped_at is not none)
+  (is_cleaning, is_stopped) = (model.is_cleaning(), model.is_idle())
   is_running = not is_stopped and not model.is_held
   PlantView {
     silo_liters: model.silo,
