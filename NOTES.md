@@ -26,7 +26,8 @@ Neither SPEC.md nor a ticket settles these. Each has the answer that the program
    the dryer, I get exactly what it showed.
 10. Asking for a forecast changes nothing in my season, and nobody else can forecast my district.
 11. A plan is adopted whole or not at all, even across a crash.
-12. A held dryer draws no milk until I start it, even across a restart of the service.
+12. If I hold a dryer that's shown as `running`, it draws no milk until I start it, even across a
+    restart of the service.
 13. If I never give the dryer an order, my season comes out exactly as it did before it took orders.
 
 ## Other rules

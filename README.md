@@ -123,8 +123,9 @@ call /district/report | jq .season.cost.total
 
 A held dryer draws nothing until you start it, and that costs as stopped time. Tankers unload as usual.
 You can also start a dryer that's waiting for milk, on however little there is. A start gets 409
-`no_milk` if the silo is empty, or else `still_cleaning` if a cleaning isn't finished. Holding a dryer
-that isn't running, or starting one that is, changes nothing.
+`no_milk` if the silo is empty, or else `still_cleaning` if a cleaning isn't finished, and a refused one
+isn't remembered. Holding a dryer that isn't running, or starting one that is, changes nothing. A dryer
+that's clean and has 2 hours' milk is `running`, so you can hold it in the minute that its cleaning ends.
 
 The log has `dryer_held` for the first minute of a hold, and `dryer_restarted` for the first in which it
 draws again, once that minute has been played. Neither is trouble.
@@ -202,8 +203,10 @@ undo what was only looked at, if the clock was set back or an order was answered
   itself, it restarts once it's clean and has 2 hours' milk.
 - A held dryer processes no milk, and each of its minutes counts as stopped. Neither time nor new routes
   hold a dryer or lift a hold.
-- A hold puts a running dryer on hold. During the season, a start leaves the dryer running, and is
-  refused just when the silo is empty or a cleaning isn't finished.
+- A dryer is shown as `running` just when it would draw milk in that minute with no order and no new
+  load. A hold puts such a dryer on hold.
+- During the season, a start leaves the dryer running, and is refused just when the silo is empty or a
+  cleaning isn't finished.
 - A hold or a start that's refused, or isn't needed, changes nothing in the district.
 
 **Routes, plans and forecasts**
@@ -231,8 +234,9 @@ checked again when a saved one is read. These parts of the rules above are only 
 - **That your order reaches the game.** The proofs say what the game does with routes, a plan, a hold or
   a start. They don't say that your request is read rightly, passed on at the present minute and saved,
   so nor that a hold or a whole plan outlasts a crash. A forecast's request is no different.
-- **That a reply describes the district rightly,** apart from the report's balance of liters. That
-  includes costs, the run sheet, a refusal's code, and that `cancels` lists no other trips.
+- **That a reply describes the district rightly,** apart from the report's balance of liters and
+  whether the dryer is running. That includes costs, the run sheet, a refusal's code, and that
+  `cancels` lists no other trips.
 - **That no work is skipped.** The rules about milking, the queue, restarting and trips that fall due
   are proved for each time that the work is done, but not that it's done whenever it's due.
 - **What becomes of an overdue trip:** that it's driven, is cancelled when it should be, and is carried

@@ -165,15 +165,16 @@ pub fn District.adopt(edit self, plan: Plan) {
 pub fn District.order_dryer(edit self, run: Bool) {
   // Only the dryer changes, and only if it's told to do what it isn't doing.
   claim self == District { ..old self, plant: @plant } and @plant.silo == old @plant.silo
-  claim if fails or run == (old @plant.dryer is :running) { self == old self }
-  claim if succeeds and run { @plant.dryer is :running }
-  claim if not run and old @plant.dryer is :running { @plant.dryer is :held }
+  spec was_running = old @plant.is_dryer_running(@now)
+  claim if fails or run == was_running { self == old self }
+  claim if succeeds and run { @plant.is_dryer_running(@now) }
+  claim if not run and was_running { @plant.dryer is :held }
 
   // A start is refused just when the silo is empty or a cleaning isn't finished. A hold never is.
   spec is_cleaning = old @plant.dryer is :stopped(clean_at) and old @now < clean_at
   claim fails == (run and (old @plant.silo == 0 or is_cleaning))
 
-  if run { @plant.start_dryer(@now) } else { @plant.hold_dryer() }
+  if run { @plant.start_dryer(@now) } else { @plant.hold_dryer(@now) }
 }
 
 // Plays on to `target`, or to the end of the season. Time never goes back.

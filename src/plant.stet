@@ -51,15 +51,25 @@ pub fn Plant.take_in(edit self, edit load: Tank, now: Minute) {
   @silo += load.drain()
 }
 
-pub fn Plant.hold_dryer(edit self) {
-  if @dryer is :running { @switch_dryer(:held) }
+// Whether the dryer will draw milk in the minute that begins at `now`, with no order and no load.
+// Ask this and not `dryer`, which stays `stopped` until the minute of a restart has been played.
+pub fn Plant.is_dryer_running(self, now: Minute) -> Bool {
+  match @dryer {
+    :running => true
+    :stopped(clean_at) => now >= clean_at and @silo >= @restart_liters()
+    :held => false
+  }
+}
+
+pub fn Plant.hold_dryer(edit self, now: Minute) {
+  if @is_dryer_running(now) { @switch_dryer(:held) }
 }
 
 pub type StartRefusal = no_milk | still_cleaning
 
 // Starts the dryer on whatever milk there is, from the minute that begins at `now`.
 pub fn Plant.start_dryer(edit self, now: Minute) {
-  if @dryer is :running { return }
+  if @is_dryer_running(now) { return }
   if @silo == 0 { fail StartRefusal.no_milk }
   if @dryer is :stopped(clean_at) and now < clean_at { fail StartRefusal.still_cleaning }
   @switch_dryer(:running)
@@ -115,9 +125,8 @@ pub fn Plant.run_dryer(edit self, now: Minute, edit log: Logbook) {
     log.record(now, if @dryer is :held { :dryer_held } else { :dryer_restarted })
   }
 
-  if @dryer is :held { return log.count_stopped_minute() }
-  if @dryer is :stopped(clean_at) {
-    if now < clean_at or @silo < @restart_liters() { return log.count_stopped_minute() }
+  if not @is_dryer_running(now) { return log.count_stopped_minute() }
+  if @dryer is :stopped(_) {
     @dryer = :running
     log.record(now, :dryer_restarted)
   }

@@ -26,11 +26,18 @@ test "a clean dryer waits for two hours' milk" {
   expect (plant.dryer is :running) == (silo == 12_000)
 }
 
+test "a hold holds a stopped dryer just when it's clean and has two hours' milk" {
+  (silo, now) = (each(11_999, 12_000), each(239, 240))
+  var plant = Plant { draw: 100, silo, dryer: :stopped(240) }
+  plant.hold_dryer(now)
+  expect plant.dryer == if silo == 12_000 and now == 240 { :held } else { :stopped(240) }
+}
+
 fn events(log: Logbook) -> List<Text> { log.entries.map(entry => "{entry.at} {entry.event}") }
 
 test "a held dryer draws nothing, however much milk there is, until it's started" {
   var plant = Plant { draw: 100, silo: 96_000, dryer: :running }, log = Logbook()
-  plant.hold_dryer()
+  plant.hold_dryer(0)
   plant.run_for(0, 1_000, edit log)
   expect plant.silo == 96_000 and log.totals.dryer_stopped_minutes == 1_000
 
@@ -57,7 +64,7 @@ test "no order starts a dryer that has no milk, or cuts a cleaning short" {
 
   stopped = Plant { draw: 100, silo, dryer: :stopped(240) }
   var plant = copy stopped, refused: StartRefusal? = none
-  plant.hold_dryer()
+  plant.hold_dryer(now)
   plant.start_dryer(now) catch why { refused = why }
   expect refused == refusal and plant == stopped
 }
@@ -78,7 +85,7 @@ test "the log goes by how a minute's orders leave the dryer" {
   for (dryer, orders, logged) in cases {
     var plant = Plant { draw: 100, silo: 5_000, dryer }, log = Logbook()
     for order in orders.words() {
-      if order == "hold" { plant.hold_dryer() } else { plant.start_dryer(5) }
+      if order == "hold" { plant.hold_dryer(5) } else { plant.start_dryer(5) }
     }
 
     plant.run_for(5, 10, edit log)

@@ -55,14 +55,14 @@ fn of_plant(plant: Plant, now: Minute) -> PlantView {
     dryer: :running,
   }
 
-  match plant.dryer {
-    :running => view.runs_empty_at = calendar.text(now + plant.silo.ceil_div(plant.draw))
-    :stopped(clean_at) => {
-      view.dryer = if now < clean_at { :cleaning } else { :waiting_for_milk }
-      if now < clean_at { view.cleaning_until = calendar.text(clean_at) }
-      view.liters_to_restart = plant.restart_liters()
-    }
-    :held => view.dryer = :held
+  if plant.is_dryer_running(now) {
+    view.runs_empty_at = calendar.text(now + plant.silo.ceil_div(plant.draw))
+  } else if plant.dryer is :stopped(clean_at) {
+    view.dryer = if now < clean_at { :cleaning } else { :waiting_for_milk }
+    if now < clean_at { view.cleaning_until = calendar.text(clean_at) }
+    view.liters_to_restart = plant.restart_liters()
+  } else {
+    view.dryer = :held
   }
 
   view
