@@ -6,8 +6,8 @@ import tasks
 import server/access_test { Customer }
 import server/request_search
 import server/scenarios {
-  Reply, TestClient, anonymous, as_user, day, kill, move_clock, power_loss, send_unlogged,
-  set_disk_fault, start, wait,
+  Reply, TestClient, anonymous, as_user, day, kill, move_clock, power_loss, send_sigterm,
+  send_unlogged, set_disk_fault, start, wait,
 }
 import server/two_worlds
 import ./calendar { TimeOfDay }
@@ -1474,6 +1474,103 @@ test "a hold and a start each last while the server is down and the clock runs" 
 
     expect read_log(ann, false)
       == [("day 1 00:00", "dryer_held"), ("day 1 01:00", "dryer_restarted")]
+  })
+}
+
+fn set_pace(client: TestClient, pace: Int) -> Reply {
+  client.put("/district/clock", json.object().put("pace", pace).finish())
+}
+
+// The time that's shown, as minutes since the season began.
+fn minute_shown(client: TestClient) -> Int {
+  parts = time_shown(client).replace(":", " ").words().filter_map(word => word.to_int())
+  ((parts[0] - 1) * 24 + parts[1]) * 60 + parts[2]
+}
+
+// Ann has played at pace 24 for ten real minutes.
+fn at_four_oclock() -> TestClient {
+  ann = dispatcher("ann")
+  _ = set_pace(ann, 24)
+  wait(10m)
+  expect time_shown(ann) == "day 1 04:00"
+  ann
+}
+
+type Stop = cleanly | by_a_kill | by_a_power_loss
+
+fn stop_server(how: Stop) {
+  match how {
+    :cleanly => send_sigterm()
+    :by_a_kill => kill()
+    :by_a_power_loss => power_loss()
+  }
+}
+
+test "a long outage counts for a minute at most, and the district then carries on" with scenarios {
+  with_server(() => {
+    (bo, ann) = (dispatcher("bo"), at_four_oclock())
+    stop_server(each(Stop.all))
+    wait(15h)
+    start([])
+
+    back = minute_shown(ann)
+    expect 240 <= back <= 264 and ann.get("/district").int_at("pace") == 24
+    expect season_total(ann, "cost.total") == 0
+
+    wait(10m)
+    expect minute_shown(ann) == back + 240 and time_shown(bo) == "day 1 00:00"
+  })
+}
+
+test "a short outage counts for no more than it lasted" with scenarios {
+  with_server(() => {
+    ann = at_four_oclock()
+    stop_server(each(Stop.all))
+    wait(5s)
+    start([])
+    expect 240 <= minute_shown(ann) <= 242
+  })
+}
+
+test "a crash loses none of the time in which nobody sent a request" with scenarios {
+  with_server(() => {
+    ann = dispatcher("ann")
+    _ = set_pace(ann, 24)
+    wait(1h)
+    kill()
+    wait(15h)
+    start([])
+    expect 1_440 <= minute_shown(ann) <= 1_464
+  })
+}
+
+test "changing the machine's date makes no difference to a district" with scenarios {
+  with_server(() => {
+    ann = at_four_oclock()
+    move_clock(day)
+    expect time_shown(ann) == "day 1 04:00" and hold_dryer(ann).text_at("now") == "day 1 04:00"
+
+    for (step, time) in [(-day, "day 1 06:00"), (-1h, "day 1 08:00")] {
+      move_clock(step)
+      wait(5m)
+      expect time_shown(ann) == time
+    }
+  })
+}
+
+test "a district stands still while the disk is full, and carries on once there's room"
+    with scenarios {
+  with_server(() => {
+    ann = at_four_oclock()
+    set_disk_fault(:full)
+    wait(15h)
+    expect set_pace(ann, 0).status() == 507
+    stood_at = minute_shown(ann)
+    expect 240 <= stood_at <= 264
+
+    set_disk_fault(:ok)
+    wait(10m)
+    expect 216 <= minute_shown(ann) - stood_at <= 240 and set_pace(ann, 0).status() == 200
   })
 }
 
