@@ -1574,6 +1574,68 @@ test "a district stands still while the disk is full, and carries on once there'
   })
 }
 
+type Spell = serving | changed_date | down(Stop) | down_with_a_wrong_date | disk_full | disk_failing
+type Spells = List<Spell> where it.size <= 6
+
+// Goes through a spell, and returns the least and the most real time that may count for it.
+fn go_through(spell: Spell, edit rng: random.Rng) -> (Duration, Duration) {
+  length = 1s * rng.between(1, rng.choice([10, 70, 200]) else panic("no choices"))
+  date_step = 1s * rng.between(-3, 3) * (rng.choice([1, 20, 80_000]) else panic("no choices"))
+  match spell {
+    :serving => {
+      wait(length)
+      (length, length)
+    }
+    :changed_date => {
+      move_clock(date_step)
+      wait(1m)
+      (1m, 1m)
+    }
+    :down(how) => {
+      stop_server(how)
+      wait(length)
+      start([])
+      (0s, min(length, 1m))
+    }
+    :down_with_a_wrong_date => {
+      kill()
+      move_clock(if date_step < 0s { date_step - 1m } else { date_step })
+      start([])
+      (0s, 1m)
+    }
+    :disk_full | :disk_failing => {
+      set_disk_fault(if spell is :disk_full { :full } else { :error }, optional: true)
+      wait(length)
+      set_disk_fault(:ok)
+      wait(1m)
+      (0s, min(length, 1m) + 1m)
+    }
+  }
+}
+
+// At pace 60 a game minute is a real second. Each comparison allows one, since a look rounds down
+// and requests take a little time.
+test "a district counts just the time in which the service runs and can save" (
+  spells: Spells,
+  lengths_seed: Int,
+) with scenarios {
+  with_server(() => {
+    ann = dispatcher("ann")
+    _ = set_pace(ann, 60)
+    var rng = random.new(lengths_seed), shown = 0, least = 0s, most = 0s
+    for index, spell in spells + [:serving] {
+      (at_least, at_most) = go_through(spell, edit rng)
+      (least, most) = (least + at_least, most + at_most)
+      if index < spells.size and rng.below(3) == 0 { continue }
+
+      later = minute_shown(ann)
+      expect max(least.seconds() - 1, 0) <= later - shown <= most.seconds() + 1
+      (shown, least, most) = (later, 0s, 0s)
+      if rng.below(3) == 0 { expect send(ann, [route_a]).status() == 200 }
+    }
+  })
+}
+
 // The next three tests find each route by themselves.
 fn set_up_customer(name: Str) -> Customer {
   (owner, spare) = (sign_up(name), log_in(name))
