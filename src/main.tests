@@ -7,7 +7,7 @@ import server/access_test { Customer }
 import server/request_search
 import server/scenarios {
   Reply, TestClient, anonymous, as_user, day, kill, move_clock, power_loss, send_sigterm,
-  send_unlogged, set_disk_fault, start, wait,
+  send_unlogged, set_disk_fault, start, wait, write_file,
 }
 import server/two_worlds
 import ./calendar { TimeOfDay }
@@ -1633,6 +1633,49 @@ test "a district counts just the time in which the service runs and can save" (
       (shown, least, most) = (later, 0s, 0s)
       if rng.below(3) == 0 { expect send(ann, [route_a]).status() == 200 }
     }
+  })
+}
+
+// A scene wrote this data with the last build whose districts went by the date, and stopped it at
+// 09:15. Ann had just set pace 24. Bo had set the top pace at 09:00, so his season was over. Cy, at
+// pace 24, had given an order while the date was 5 hours ahead, so her district was waiting at
+// day 6.
+const data_by_date = embed "../test/by_date/"
+
+// Plays a scene in which the server hasn't started yet, an hour after that data was written.
+fn with_old_data(scenario: fn()) {
+  scenarios.run(main, autostart: false, () => {
+    for (name, bytes) in data_by_date { write_file("data/{name}", bytes) }
+    move_clock(Moment.from_ms(1_803_892_500_195) + 1h - Clock.now())
+    scenario()
+  })
+}
+
+test "an earlier build's districts open at the times that it would show, and carry on from there"
+    with scenarios {
+  with_old_data(() => {
+    start([])
+    clients = ["ann", "bo", "cy"].map(name => log_in(name))
+    expect clients.map(client => time_shown(client))
+      == ["day 2 00:00", "day 15 00:00", "day 6 00:00"]
+
+    move_clock(each(0s, -day, day))
+    wait(5m)
+    if each(false, true) {
+      kill()
+      start([])
+    }
+
+    expect clients.map(client => time_shown(client))
+      == ["day 2 02:00", "day 15 00:00", "day 6 02:00"]
+    for (client, shown) in [(clients[0], "day 2 05:00"), (clients[2], "day 6 05:00")] {
+      expect skip(client, 3).text_at("now") == shown
+    }
+
+    expect set_pace(clients[2], 12).text_at("now") == "day 6 05:00"
+    wait(5m)
+    expect clients.map(client => time_shown(client))
+      == ["day 2 07:00", "day 15 00:00", "day 6 06:00"]
   })
 }
 

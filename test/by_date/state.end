@@ -1,0 +1,2 @@
+
+3852731324 12859 8 3 8877
