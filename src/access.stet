@@ -4,6 +4,7 @@ import server/http
 import server/private_rows { Private, Reader }
 import server/saved_state { Tx }
 import ./game { Game, SeasonTime }
+import ./service_time { ServiceTime }
 import ./state { State }
 
 // Who is asking. The field is private, so that handlers can't read a row themselves.
@@ -39,7 +40,7 @@ fn from_saved_game<R: Owned>(state: State, viewer: Viewer, pick: fn(Game) -> R) 
 }
 
 // The time that the viewer's season has reached, or none if they haven't started one.
-pub fn own_time(state: State, viewer: Viewer, now: Moment, shown: SeasonTime?) -> SeasonTime? {
+pub fn own_time(state: State, viewer: Viewer, now: ServiceTime, shown: SeasonTime?) -> SeasonTime? {
   from_saved_game(state, viewer, game => game.time_at(now, shown))
 }
 

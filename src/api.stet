@@ -15,9 +15,11 @@ import ./log_view { LogPage }
 import ./map_view
 import ./report { Report }
 import ./sent { SentPlan, SentRoutes }
+import ./service_time { ServiceTime, Stamp }
 import ./shown { LastShown }
 import ./state { database }
 import ./tankers { TankerNumber }
+import ./timekeeper
 import ./views { DistrictView }
 
 pub fn add_routes(edit router: http.Router<Text>) {
@@ -54,13 +56,12 @@ fn start_season(caller: SignedIn<Text>, request: Request, new: NewSeason) -> Res
 // that played past that time meanwhile would show things that the order then undid. So a
 // dispatcher's orders take turns with their reads of the clock.
 //
-// `work` is given the machine's time, and the time that the caller's season has reached. If it
-// shows that without saving it, it has to call `note_shown`. Orders don't use `tx.now`, which
-// stands still when the machine's clock is set back a little, and so would disagree with looks.
-fn in_turn<R: Owned, E>(caller: SignedIn<Text>, work: fn(Moment, SeasonTime?) -> R fails E) -> R {
+// `work` is given the service's time, and the time that the caller's season has reached. If it
+// shows that without saving it, it has to call `note_shown`.
+fn in_turn<R: Owned, E>(caller: SignedIn<Text>, work: fn(Stamp, SeasonTime?) -> R fails E) -> R {
   slots.run_when_free("district {caller.id}", () => 1, 20s, () => {
-    (now, shown) = (Clock.now(), LastShown.get(caller.id))
-    work(now, access.own_time(database.state(), access.viewer_for(caller), now, shown))
+    (now, shown) = (timekeeper.now(), LastShown.get(caller.id))
+    work(now, access.own_time(database.state(), access.viewer_for(caller), now.time, shown))
   }) else fail error.unavailable(code: "busy")
 }
 
@@ -147,20 +148,24 @@ fn give_up_season(caller: SignedIn<Text>, request: Request) -> Response {
 fn give_order(
   caller: SignedIn<Text>,
   request: Request,
-  order: fn(edit Game, Moment) fails error.Error,
+  order: fn(edit Game, ServiceTime) fails error.Error,
 ) -> Response {
   in_turn(caller, (now, time) => {
-    database.write(request, caller, (state, tx) => {
+    response = database.write(request, caller, (state, tx) => {
       var game = access.own_game(state, access.writer_for(tx), time)
       refuse_if_over(game)
-      order(edit game, now)
+      order(edit game, now.time)
       state.games.put(tx.user_id, Private(tx.user_id, game))
+      state.record(now)  // so that no restart goes back to before this order
       http.json_of(200, views.of_district(game))
     }) catch refusal {
       // These tell how far the season has got, and save nothing.
       if refusal.code is "season_over" | "no_milk" | "still_cleaning" { note_shown(caller, time) }
       fail refusal
     }
+
+    timekeeper.note_saved()
+    response
   })
 }
 

@@ -1,4 +1,4 @@
-// A district, and the clock that ties its time to real time.
+// A district, and the clock that ties its time to the service's.
 //
 // Nothing runs while a player is away. A district's future depends only on its saved state, so each
 // request plays the minutes that have passed since then, and gets what a running service would
@@ -7,17 +7,25 @@ import server/store
 import ./calendar { Minute }
 import ./district { District, Plan, Seed }
 import ./roster { Routes }
+import ./service_time { ServiceTime }
 import ./tankers { TankerNumber }
 
 // Game minutes to a real minute. At 0 the clock is stopped, and at 24 a day takes an hour.
 pub type Pace = Int where 0 <= it <= 1_440
 
-// It read `minute` at the real time `set_at`. That isn't moved up as the district is saved, or each
-// save would lose part of a minute.
-data GameClock { pace: Pace, minute: Minute, set_at: Moment }
+// It read `minute` when the service had counted `set_at`. That isn't moved up as the district is
+// saved, or each save would lose part of a minute.
+data GameClock { pace: Pace, minute: Minute, set_at: Duration, by_date: DateClock? = none }
 
-fn GameClock.reading(self, now: Moment) -> Minute {
-  @minute + (@pace * (now - @set_at).ms()).floor_div(60_000)
+// A clock that an earlier build set, which read `minute` on the date `set_at`.
+data DateClock { pace: Pace, minute: Minute, set_at: Moment }
+
+fn game_minutes(pace: Pace, real: Duration) -> Int { (pace * real.ms()).floor_div(60_000) }
+
+fn GameClock.reading(self, now: ServiceTime) -> Minute {
+  minute = @minute + game_minutes(@pace, now.counted - @set_at)
+  earlier = @by_date else return minute
+  max(minute, earlier.minute + game_minutes(earlier.pace, now.began - earlier.set_at + now.counted))
 }
 
 // A minute of the season that has this id.
@@ -29,20 +37,38 @@ pub type Game {
   season: Text = "",  // tells it from its dispatcher's other seasons, even with the same seed
 }
 
-pub Game is store.Row
 pub Game is Equal
+
+pub Game is store.Row {
+  version = 2
+
+  // When counting begins, this reads what the earlier build would have shown. That's its clock's
+  // reading, or the time of the last order if the date had been set back. Both run on from there.
+  fn upgrade(take old: GameV1) -> Game {
+    clock = GameClock {
+      pace: old.clock.pace,
+      minute: old.district.now,
+      set_at: 0s,
+      by_date: old.clock,
+    }
+
+    Game { district: old.district, clock, season: old.season }
+  }
+}
+
+type GameV1 { district: District, clock: DateClock, season: Text = "" }
+pub GameV1 is store.Row
 
 // The clock starts out stopped, so that there's time to plan.
 pub fn Game.new(seed: Seed, take season: Text) -> Game {
-  clock = GameClock { pace: 0, minute: 0, set_at: Moment.epoch() }
+  clock = GameClock { pace: 0, minute: 0, set_at: 0s }
   Game { district: District(seed), clock, season }
 }
 
 pub fn Game.pace(self) -> Pace { @clock.pace }
 
-// The time that the season has reached. If the machine's clock has been set back, it waits for that
-// at the time that was last saved or `shown`.
-pub fn Game.time_at(self, now: Moment, shown: SeasonTime?) -> SeasonTime {
+// The time that the season has reached, which is never before the one that was saved or `shown`.
+pub fn Game.time_at(self, now: ServiceTime, shown: SeasonTime?) -> SeasonTime {
   // Nothing but the clock, a save or a look at this very season can have moved it on.
   claim result.season == @season
   claim result.minute >= @clock.reading(now)
@@ -64,15 +90,16 @@ pub fn Game.catch_up(edit self, time: SeasonTime) {
   if time.season == @season { @district.run_until(time.minute) }
 }
 
-pub fn Game.set_pace(edit self, pace: Pace, now: Moment) {
+pub fn Game.set_pace(edit self, pace: Pace, now: ServiceTime) {
   if pace != @clock.pace {
-    @clock = GameClock { pace, minute: @district.now, set_at: now }
+    @clock = GameClock { pace, minute: @district.now, set_at: now.counted }
   }
 }
 
 pub fn Game.skip(edit self, minutes: Size) {
   @district.run_until(@district.now + minutes)
   @clock.minute += minutes
+  if edit @clock.by_date is some(earlier) { earlier.minute += minutes }
 }
 
 // Whether this is `start` after a skip of these minutes, whether that was made at once or in parts.
@@ -90,9 +117,9 @@ pub fn Game.adopt(edit self, plan: Plan) { @district.adopt(plan) }
 
 pub fn Game.order_dryer(edit self, run: Bool) { @district.order_dryer(run) }
 
-// Whatever the machine's clock reads for two looks, the second is the first played on.
+// Whatever the service's clock reads for two looks, the second is the first played on.
 // Nothing calls this.
-pub fn shown_is_kept(saved: Game, first: SeasonTime, now: Moment) -> Bool {
+pub fn shown_is_kept(saved: Game, first: SeasonTime, now: ServiceTime) -> Bool {
   require first.season == saved.season
   claim result
 

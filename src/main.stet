@@ -16,6 +16,7 @@ import ./api
 import ./privacy
 import ./shown { LastShown, ShownTimes }
 import ./state { database }
+import ./timekeeper { ServiceClock }
 
 // A saved district can only be read for its owner. That takes this claim and those in access.stet.
 claim never uses private_rows.read_as except [access.viewer_for, access.writer_for]
@@ -23,6 +24,7 @@ claim never uses private_rows.read_as except [access.viewer_for, access.writer_f
 fn add_routes(edit router: http.Router<Text>) {
   accounts.add_routes(edit router)
   api.add_routes(edit router)
+  router.background(timekeeper.keep_saving)
   router.health("/healthz", () => true)
 }
 
@@ -41,7 +43,14 @@ fn main() {
 
   // Check the settings first, since opening the data may upgrade it, and that can't be undone.
   http_config.validate(host)
-  with saved_state.Store = database.open(), LastShown = ShownTimes() {
+  with saved_state.Store = database.open(),
+      LastShown = ShownTimes(),
+      ServiceClock = timekeeper.resume() {
+    // After an outage the clocks stand still until a save. That comes once the port is ours, or
+    // each start that couldn't serve would count.
+    config.reserve_port(host, port)
+    timekeeper.try_to_save()
+
     // Up to four cores serve requests. They share what's provided above, and each has its own
     // copy of anything that's created inside this call.
     cores.each(config.core_count(port), _ => {

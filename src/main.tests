@@ -318,8 +318,7 @@ test "a request's body may have 65,536 bytes, and no more" with scenarios {
   })
 }
 
-test "the district runs on while its dispatcher is away, and while the server is down"
-    with scenarios {
+test "the district runs on while its dispatcher is away, and after a restart" with scenarios {
   with_server(() => {
     (ann, bo) = (dispatcher("ann"), dispatcher("bo"))
     for client in [ann, bo] {
@@ -332,8 +331,8 @@ test "the district runs on while its dispatcher is away, and while the server is
     wait(1h)
     expect ann.get("/district").text_at("now") == "day 2 00:00"
     kill()
-    wait(1h)
     start([])
+    wait(1h)
 
     // Bo's clock is still stopped, and skipping brings his district to the same place.
     expect ann.put("/district/clock", `{"pace":0}`).body
@@ -970,7 +969,7 @@ test "the server shows what the model has" (seed: Seed, steps: Steps, orders_see
         }
         :go_away => {
           minutes = rng.between(1, 600)
-          wait(1m * minutes)
+          wait(1m * minutes, jumps: 2 * minutes)  // Longer jumps would skip the server's saves.
           model.run_until(model.now + minutes * pace)
         }
         :lose_power => {
@@ -1148,8 +1147,7 @@ fn ahead_of_the_clock() -> TestClient {
 
 const timed_paths: List<Text> = ["/district", "/district/report", "/district/log"]
 
-test "a district waits at the time that was shown until the machine's clock catches up"
-    with scenarios {
+test "a district runs on from what was shown when the machine's clock is set back" with scenarios {
   with_server(() => {
     ann = sign_up("ann")
     start_racing(ann)
@@ -1167,7 +1165,7 @@ test "a district waits at the time that was shown until the machine's clock catc
 
     // That's two seconds after the step, counting the time that the requests took.
     wait(started + 3s - Clock.monotonic())
-    expect time_shown(ann) == "day 1 00:48"
+    expect time_shown(ann) == "day 1 01:12"
   })
 }
 
@@ -1207,7 +1205,7 @@ test "a season stays over once an order has been refused for that" with scenario
   with_server(() => {
     ann = sign_up("ann")
     start_racing(ann)
-    move_clock(1h)
+    wait(15m)
     expect skip(ann, 1).text_at("error") == "season_over"
     move_clock(-1h)
     expect skip(ann, 1).status() == 409 and time_shown(ann) == "day 15 00:00"
@@ -1240,19 +1238,19 @@ test "a forecast counts as showing the time that it starts from, and the clock r
     expect time_shown(ann) == "day 1 00:24"
       and try_plan(ann, "[]", 1).text_at("until") == "day 1 01:24"
     wait(2s)
-    expect time_shown(ann) == "day 1 00:48"
+    expect time_shown(ann) == "day 1 01:12"
   })
 }
 
-test "a forecast that's refused shows a time only if the season is over" with scenarios {
+test "a season stays over once a forecast has been refused" with scenarios {
   with_server(() => {
     ann = sign_up("ann")
     start_racing(ann)
-    move_clock(1h)
-    (hours, status, time) = each((1, 409, "day 15 00:00"), (0, 400, "day 1 00:00"))
+    wait(15m)
+    (hours, status) = each((1, 409), (0, 400))
     expect try_plan(ann, "[]", hours).status() == status
     move_clock(-1h)
-    expect time_shown(ann) == time
+    expect time_shown(ann) == "day 15 00:00"
   })
 }
 
@@ -1268,15 +1266,27 @@ test "what was shown outlasts a refusal to delete the account" with scenarios {
   })
 }
 
-test "a restart forgets what was only looked at, and keeps the time of the last order"
+test "a restart after the date was set back keeps the time of the last order, and runs on"
     with scenarios {
   with_server(() => {
-    (ann, is_ordered) = (ahead_of_the_clock(), each(false, true))
-    if is_ordered { _ = send(ann, []) }
-    move_clock(-1m)
+    ann = dispatcher("ann")
+    _ = set_pace(ann, 60)
+    wait(8s)
+    expect send(ann, []).text_at("now") == "day 1 00:08"
+    wait(1s)
+    expect time_shown(ann) == "day 1 00:09"
+
+    // The first step hides a second of the gap since that order. The others are seen for what they
+    // are.
+    (step, times) = each((-1s, (8, 8)), (-5s, (9, 69)), (-day, (9, 69)))
     kill()
+    move_clock(step)
     start([])
-    expect time_shown(ann) == if is_ordered { "day 1 00:24" } else { "day 1 00:00" }
+    back = minute_shown(ann)
+    expect times.0 <= back <= times.1
+
+    wait(5s)
+    expect minute_shown(ann) == back + 5
   })
 }
 
@@ -1288,9 +1298,9 @@ test "what was shown is kept without the disk" with scenarios {
     expect time_shown(ann) == "day 1 00:24"
 
     wait(2s)
-    expect time_shown(ann) == "day 1 00:48"
+    expect time_shown(ann) == "day 1 01:12"
     move_clock(-2s)
-    expect time_shown(ann) == "day 1 00:48"
+    expect time_shown(ann) == "day 1 01:12"
   })
 }
 
@@ -1305,10 +1315,12 @@ data Player {
   key_age: Int? = 0,  // none once the machine's clock has made that a day, when keys lapse
 }
 
-fn Player.move_clock(edit self, ticks: Int) {
-  @clock_minute += ticks * @pace / 6
+// `waited` ticks really pass, and the machine's clock is also moved by `moved`.
+fn Player.pass_time(edit self, waited: Int, moved: Int) {
+  @clock_minute += waited * @pace / 6
   if @key_age is some(age) {
-    @key_age = if age + ticks < 8_639 { age + ticks } else { none }
+    is_live = age + waited + max(moved, 0) < 8_639
+    @key_age = if is_live { age + waited + moved } else { none }
   }
 }
 
@@ -1350,9 +1362,10 @@ fn Player.act(edit self, act: Act, step: Int, edit rng: random.Rng) {
     }
     :order_dryer => order_dryer_at_random(@client, edit @model, @pace, edit rng)
     :skip => {
-      reply = skip(@client, 1)
-      if not is_over { @clock_minute += 60 }
-      @model.run_until(@model.now + 60)
+      hours = rng.choice([1, 1, 40, 300]) else panic("no choices")
+      reply = skip(@client, hours)
+      if not is_over { @clock_minute += hours * 60 }
+      @model.run_until(@model.now + hours * 60)
     }
     :set_pace => {
       pace = 6 * rng.below(4)
@@ -1388,11 +1401,13 @@ test "however the machine's clock moves, each dispatcher's season goes on from w
     }
 
     for step in 1..=40 {
-      // The clock steps by less than a minute, by hours, or by enough to end a season.
+      // The clock steps by less than a minute, by hours, or by most of a day.
       reach = rng.choice([0, 5, 5, 5, 5, 500, 500, 8_000]) else panic("no choices")
       ticks = rng.between(-reach, reach)
+      waited = rng.between(0, 5)
+      wait(10s * waited)
       move_clock(10s * ticks)
-      for edit player in players { player.move_clock(ticks) }
+      for edit player in players { player.pass_time(waited, ticks) }
 
       act = rng.choice(Act.all) else panic("no acts")
       players[rng.below(2)].act(act, step, edit rng)
@@ -1460,15 +1475,15 @@ test "whatever fails, an acknowledged hold is kept, and is logged once" with sce
   })
 }
 
-test "a hold and a start each last while the server is down and the clock runs" with scenarios {
+test "a hold and a start each outlast a power loss while the clock runs" with scenarios {
   with_server(() => {
     ann = dispatcher("ann")
     _ = ann.put("/district/clock", `{"pace":6}`)
     for (run, liters) in [(false, 57_600), (true, 51_840)] {
       expect order_dryer(ann, run).status() == 200
       power_loss()
-      wait(10m)
       start([])
+      wait(10m)
       expect ann.get("/district").int_at("plant.silo_liters") == liters
     }
 

@@ -4,11 +4,12 @@ import error
 import server/private_rows { Private }
 import ./access { Viewer }
 import ./game { Game, SeasonTime }
+import ./service_time { ServiceTime }
 import ./state { State }
 
 type Outcome = shown(SeasonTime?, Game) | refused(error.Error)
 
-fn outcome(state: State, viewer: Viewer, now: Moment, shown: SeasonTime?) -> Outcome {
+fn outcome(state: State, viewer: Viewer, now: ServiceTime, shown: SeasonTime?) -> Outcome {
   time = access.own_time(state, viewer, now, shown)
   :shown(time, access.own_game(state, viewer, time) catch refusal { return :refused(refusal) })
 }
@@ -18,7 +19,7 @@ fn outcome(state: State, viewer: Viewer, now: Moment, shown: SeasonTime?) -> Out
 pub fn other_districts_stay_hidden(
   edit state: State,
   viewer: Viewer,
-  now: Moment,
+  now: ServiceTime,
   shown: SeasonTime?,
   other_id: Str,
   other_game: Private<Game>?,

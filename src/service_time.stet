@@ -6,7 +6,7 @@
 // could have got.
 must only panic explicitly
 
-pub const grace = 50s
+pub const grace = 54s  // Players are promised a minute at most, and this leaves a little to spare.
 
 pub data ServiceTime {
   began: Moment,  // the date when counting began, which clocks from earlier builds need
@@ -33,15 +33,8 @@ pub port type Stopwatch { time: ServiceTime, read_at: MonotonicTime, limit: Dura
       and @time.began == old @time.began
   }
 
-// With nothing saved, a restart couldn't get back any time that had been counted. So it waits for
-// the first save.
 pub fn Stopwatch.new(saved: Stamp?, date: Moment, now: MonotonicTime) -> Stopwatch {
-  last = saved else return Stopwatch {
-    time: ServiceTime { began: date, counted: 0s },
-    read_at: now,
-    limit: 0s,
-  }
-
+  last = saved else Stamp { time: ServiceTime { began: date, counted: 0s }, date }
   time = ServiceTime { ..last.time, counted: last.counted_at_restart(date) }
   Stopwatch { time, read_at: now, limit: last.time.counted + grace }
 }

@@ -3,23 +3,20 @@ const saved = Stamp { time: ServiceTime { began: date - 24h, counted: 1h }, date
 
 fn at(elapsed: Duration) -> MonotonicTime { MonotonicTime.distant_past() + elapsed }
 
-test "a new service counts nothing until its time has been saved" {
+test "with nothing saved, counting begins at the machine's date" {
   var watch = Stopwatch(none, date, at(0s))
-  first = watch.read(at(1h))
-  expect first == ServiceTime { began: date, counted: 0s }
-
-  watch.note_saved(first, at(2h))
-  expect watch.read(at(2h + 5s)).counted == 5s
+  expect watch.read(at(5s)) == ServiceTime { began: date, counted: 5s }
+  expect watch.read(at(1h)).counted == 54s
 }
 
 test "time stands still without a save, and isn't made up after a slow one" {
   var watch = Stopwatch(saved, date, at(0s))
   saving = watch.read(at(10s))
-  if each(true, false) { expect watch.read(at(5h)).counted == 1h + 50s }
+  if each(true, false) { expect watch.read(at(5h)).counted == 1h + 54s }
 
   watch.note_saved(saving, at(15h))
-  expect watch.read(at(15h + 1s)).counted == 1h + 51s
-  expect watch.read(at(16h)).counted == 1h + 60s
+  expect watch.read(at(15h + 1s)).counted == 1h + 55s
+  expect watch.read(at(16h)).counted == 1h + 64s
 }
 
 test "a reading that arrives late doesn't turn the time back, or count any twice" {
@@ -28,7 +25,7 @@ test "a reading that arrives late doesn't turn the time back, or count any twice
 }
 
 test "a restart counts the gap since the last save, up to the grace" {
-  (gap, counted) = each((0s, 0s), (7s, 7s), (15h, 50s), (5_000 * 365 * 24h, 50s), (-1ms, 50s))
+  (gap, counted) = each((0s, 0s), (7s, 7s), (15h, 54s), (5_000 * 365 * 24h, 54s), (-1ms, 54s))
   var watch = Stopwatch(saved, date + gap, at(0s))
   expect watch.read(at(0s)) == ServiceTime { ..saved.time, counted: 1h + counted }
 }
