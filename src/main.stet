@@ -49,7 +49,7 @@ fn main() {
     // After an outage the clocks stand still until a save. That comes once the port is ours, or
     // each start that couldn't serve would count.
     config.reserve_port(host, port)
-    timekeeper.try_to_save()
+    _ = timekeeper.try_to_save()
 
     // Up to four cores serve requests. They share what's provided above, and each has its own
     // copy of anything that's created inside this call.

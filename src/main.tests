@@ -6,7 +6,7 @@ import tasks
 import server/access_test { Customer }
 import server/request_search
 import server/scenarios {
-  Reply, TestClient, anonymous, as_user, day, kill, move_clock, power_loss, send_sigterm,
+  Reply, TestClient, anonymous, as_user, day, kill, main_host, move_clock, power_loss, send_sigterm,
   send_unlogged, set_disk_fault, start, wait, write_file,
 }
 import server/two_worlds
@@ -1584,6 +1584,27 @@ test "a district stands still while the disk is full, and carries on once there'
     expect 240 <= stood_at <= 264
 
     set_disk_fault(:ok)
+    wait(10m)
+    expect 216 <= minute_shown(ann) - stood_at <= 240 and set_pace(ann, 0).status() == 200
+  })
+}
+
+fn leave_free(bytes: Int) { main_host().edit_disk(disk => disk.free_bytes = bytes) }
+
+// A real disk that's full still has room in a file's last block.
+test "a district stands still if the disk has room for the time, but not for an order"
+    with scenarios {
+  with_server(() => {
+    ann = dispatcher("ann")
+    _ = send(ann, List.filled(112, Text(route_a)))
+    _ = set_pace(ann, 24)
+    wait(10m)
+    leave_free(1_500)
+    wait(10m)
+    stood_at = minute_shown(ann)
+    expect 240 <= stood_at <= 264 and set_pace(ann, 0).status() == 507
+
+    leave_free(1_000_000)
     wait(10m)
     expect 216 <= minute_shown(ann) - stood_at <= 240 and set_pace(ann, 0).status() == 200
   })
