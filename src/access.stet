@@ -40,8 +40,8 @@ fn from_saved_game<R: Owned>(state: State, viewer: Viewer, pick: fn(Game) -> R) 
 }
 
 // The time that the viewer's season has reached, or none if they haven't started one.
-pub fn own_time(state: State, viewer: Viewer, now: ServiceTime, shown: SeasonTime?) -> SeasonTime? {
-  from_saved_game(state, viewer, game => game.time_at(now, shown))
+pub fn own_time(state: State, viewer: Viewer, now: ServiceTime) -> SeasonTime? {
+  from_saved_game(state, viewer, game => game.time_at(now))
 }
 
 // The viewer's game, played on to any `time`. Fails with 404 if they haven't started a season.

@@ -3,7 +3,6 @@ import server/account
 import server/http { Anyone, NoLimit, Request, Response, SignedIn }
 import server/members
 import server/verbs { Verbs }
-import ./shown { LastShown }
 import ./state { database, State }
 
 pub fn add_routes(edit router: http.Router<Text>) {
@@ -35,7 +34,5 @@ fn log_out(caller: SignedIn<Text>, request: Request) -> Response {
 // Ten minutes after logging in, a member has to send their password to do this.
 fn leave(caller: SignedIn<Text>, request: Request) -> Response {
   password = account.password_if_sent(request)
-  response = members.delete_account(request, caller, password, database, password_grace: 600s)
-  LastShown.forget(caller.id)
-  response
+  members.delete_account(request, caller, password, database, password_grace: 600s)
 }

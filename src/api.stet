@@ -16,7 +16,6 @@ import ./map_view
 import ./report { Report }
 import ./sent { SentPlan, SentRoutes }
 import ./service_time { ServiceTime, Stamp }
-import ./shown { LastShown }
 import ./state { database }
 import ./tankers { TankerNumber }
 import ./timekeeper
@@ -56,17 +55,12 @@ fn start_season(caller: SignedIn<Text>, request: Request, new: NewSeason) -> Res
 // that played past that time meanwhile would show things that the order then undid. So a
 // dispatcher's orders take turns with their reads of the clock.
 //
-// `work` is given the service's time, and the time that the caller's season has reached. If it
-// shows that without saving it, it has to call `note_shown`.
+// `work` is given the service's time, and the time that the caller's season has reached.
 fn in_turn<R: Owned, E>(caller: SignedIn<Text>, work: fn(Stamp, SeasonTime?) -> R fails E) -> R {
   slots.run_when_free("district {caller.id}", () => 1, 20s, () => {
-    (now, shown) = (timekeeper.now(), LastShown.get(caller.id))
-    work(now, access.own_time(database.state(), access.viewer_for(caller), now.time, shown))
+    now = timekeeper.now()
+    work(now, access.own_time(database.state(), access.viewer_for(caller), now.time))
   }) else fail error.unavailable(code: "busy")
-}
-
-fn note_shown(caller: SignedIn<Text>, time: SeasonTime?) {
-  if time is some(shown) { LastShown.put(caller.id, shown) }
 }
 
 // Reads the caller's game as it stands now.
@@ -75,11 +69,7 @@ fn look<R: Copy + Owned>(
   request: Request,
   view: pure fn(Game) -> R fails error.Error,
 ) -> R {
-  time = in_turn(caller, (_, reached) => {
-    note_shown(caller, reached)
-    copy reached
-  })
-
+  time = in_turn(caller, (_, reached) => copy reached)
   database.read(request, state => view(access.own_game(state, access.viewer_for(caller), time)))
 }
 
@@ -87,7 +77,7 @@ fn show_district(caller: SignedIn<Text>, request: Request) -> DistrictView {
   look(caller, request, game => views.of_district(game))
 }
 
-// The map is the same at any time, so it doesn't count as showing one.
+// The map is the same at any time, so the game isn't played on.
 fn show_map(caller: SignedIn<Text>, request: Request) -> Response {
   in_turn(caller, (_, _) => database.read(request, state => {
     game = access.own_game(state, access.viewer_for(caller), none)
@@ -120,10 +110,9 @@ const season_hours = calendar.season_days * 24
 type Hours = Int where 1 <= it <= season_hours
 data Trial is Json { tankers: SentPlan?, hours: Hours? }
 
-// This is a look, so the time that counts as shown is the one that the forecast starts from.
-//
-// Its route is a `write` only because `two_worlds` tries more bodies on a `read` than a test can
-// hold. The claim says what that verb would have: it can read the store, and can't change it.
+// This is a look. Its route is a `write` only because `two_worlds` tries more bodies on a `read`
+// than a test can hold. The claim says what that verb would have: it can read the store, and can't
+// change it.
 fn show_forecast(caller: SignedIn<Text>, request: Request, trial: Trial) -> Forecast {
   claim never uses saved_state.Store except [saved_state.Store.state]
   claim never uses files
@@ -158,11 +147,7 @@ fn give_order(
       state.games.put(tx.user_id, Private(tx.user_id, game))
       state.record(now)  // so that no restart goes back to before this order
       http.json_of(200, views.of_district(game))
-    }) catch refusal {
-      // These tell how far the season has got, and save nothing.
-      if refusal.code is "season_over" | "no_milk" | "still_cleaning" { note_shown(caller, time) }
-      fail refusal
-    }
+    })
 
     timekeeper.note_saved()
     response

@@ -67,16 +67,14 @@ pub fn Game.new(seed: Seed, take season: Text) -> Game {
 
 pub fn Game.pace(self) -> Pace { @clock.pace }
 
-// The time that the season has reached, which is never before the one that was saved or `shown`.
-pub fn Game.time_at(self, now: ServiceTime, shown: SeasonTime?) -> SeasonTime {
-  // Nothing but the clock, a save or a look at this very season can have moved it on.
+// The time that the season has reached.
+pub fn Game.time_at(self, now: ServiceTime) -> SeasonTime {
+  // Nothing but the clock or a save can have moved it on.
   claim result.season == @season
   claim result.minute >= @clock.reading(now)
-  claim result.minute == @clock.reading(now) or result.minute == @district.now or result == shown
+  claim result.minute == @clock.reading(now) or result.minute == @district.now
 
-  var minute = max(@clock.reading(now), @district.now)
-  if shown is some(time) and time.season == @season { minute = max(minute, time.minute) }
-  SeasonTime { season: @season, minute }
+  SeasonTime { season: @season, minute: max(@clock.reading(now), @district.now) }
 }
 
 // Call this before showing the game or changing it. Another season's time has no effect.
@@ -117,15 +115,15 @@ pub fn Game.adopt(edit self, plan: Plan) { @district.adopt(plan) }
 
 pub fn Game.order_dryer(edit self, run: Bool) { @district.order_dryer(run) }
 
-// Whatever the service's clock reads for two looks, the second is the first played on.
+// The service's time never goes back, so of two looks, the second is the first played on.
 // Nothing calls this.
-pub fn shown_is_kept(saved: Game, first: SeasonTime, now: ServiceTime) -> Bool {
-  require first.season == saved.season
+pub fn shown_is_kept(saved: Game, first: ServiceTime, now: ServiceTime) -> Bool {
+  require first.began == now.began and first.counted <= now.counted
   claim result
 
   var shown = copy saved, later = copy saved
-  shown.catch_up(first)
-  second = saved.time_at(now, first)
+  shown.catch_up(saved.time_at(first))
+  second = saved.time_at(now)
   later.catch_up(second)
 
   var played_on = copy shown

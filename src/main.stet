@@ -14,7 +14,6 @@ import ./access
 import ./accounts
 import ./api
 import ./privacy
-import ./shown { LastShown, ShownTimes }
 import ./state { database }
 import ./timekeeper { ServiceClock }
 
@@ -43,9 +42,7 @@ fn main() {
 
   // Check the settings first, since opening the data may upgrade it, and that can't be undone.
   http_config.validate(host)
-  with saved_state.Store = database.open(),
-      LastShown = ShownTimes(),
-      ServiceClock = timekeeper.resume() {
+  with saved_state.Store = database.open(), ServiceClock = timekeeper.resume() {
     // After an outage the clocks stand still until a save. That comes once the port is ours, or
     // each start that couldn't serve would count.
     config.reserve_port(host, port)

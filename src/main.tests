@@ -1135,8 +1135,8 @@ fn start_racing(client: TestClient) {
 
 fn time_shown(client: TestClient) -> Text { client.get("/district").text_at("now") }
 
-// Ann is shown 00:24, and then the machine's clock is set back to when her district had 00:00.
-fn ahead_of_the_clock() -> TestClient {
+// Ann is shown 00:24, and then the machine's clock is set back by as long as that took.
+fn after_a_step_back() -> TestClient {
   ann = sign_up("ann")
   start_racing(ann)
   wait(1s)
@@ -1172,7 +1172,7 @@ test "a district runs on from what was shown when the machine's clock is set bac
 test "a skip counts from the time that was shown, and the next season starts afresh"
     with scenarios {
   with_server(() => {
-    ann = ahead_of_the_clock()
+    ann = after_a_step_back()
     if each(true, false) { expect skip(ann, 1).text_at("now") == "day 1 01:24" }
     _ = ann.delete("/district")
     expect ann.post("/district", `{"seed":7}`).text_at("now") == "day 1 00:00"
@@ -1183,7 +1183,7 @@ test "a skip counts from the time that was shown, and the next season starts afr
 
 test "a new pace counts from the time that was shown" with scenarios {
   with_server(() => {
-    ann = ahead_of_the_clock()
+    ann = after_a_step_back()
     expect ann.put("/district/clock", `{"pace":60}`).text_at("now") == "day 1 00:24"
     wait(2s)
     expect time_shown(ann) == "day 1 00:26"
@@ -1192,7 +1192,7 @@ test "a new pace counts from the time that was shown" with scenarios {
 
 test "setting the clock back doesn't hold up a season that's started afterwards" with scenarios {
   with_server(() => {
-    (ann, bo) = (ahead_of_the_clock(), sign_up("bo"))
+    (ann, bo) = (after_a_step_back(), sign_up("bo"))
     move_clock(-30s)
     _ = ann.delete("/district")
     for client in [ann, bo] { start_racing(client) }
@@ -1227,8 +1227,7 @@ test "a dryer stays stopped once a start has been refused" with scenarios {
   })
 }
 
-test "a forecast counts as showing the time that it starts from, and the clock runs on"
-    with scenarios {
+test "a forecast doesn't move the district's clock, or stop it" with scenarios {
   with_server(() => {
     ann = sign_up("ann")
     start_racing(ann)
@@ -1292,7 +1291,7 @@ test "a restart after the date was set back keeps the time of the last order, an
 
 test "what was shown is kept without the disk" with scenarios {
   with_server(() => {
-    ann = ahead_of_the_clock()
+    ann = after_a_step_back()
     set_disk_fault(:full)
     expect skip(ann, 1).status() == 507 and ann.delete("/district").status() == 507
     expect time_shown(ann) == "day 1 00:24"

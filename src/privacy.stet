@@ -9,8 +9,8 @@ import ./state { State }
 
 type Outcome = shown(SeasonTime?, Game) | refused(error.Error)
 
-fn outcome(state: State, viewer: Viewer, now: ServiceTime, shown: SeasonTime?) -> Outcome {
-  time = access.own_time(state, viewer, now, shown)
+fn outcome(state: State, viewer: Viewer, now: ServiceTime) -> Outcome {
+  time = access.own_time(state, viewer, now)
   :shown(time, access.own_game(state, viewer, time) catch refusal { return :refused(refusal) })
 }
 
@@ -20,20 +20,19 @@ pub fn other_districts_stay_hidden(
   edit state: State,
   viewer: Viewer,
   now: ServiceTime,
-  shown: SeasonTime?,
   other_id: Str,
   other_game: Private<Game>?,
 ) -> ProofOnly<Bool> fails nothing {
   claim result
 
   if other_id == viewer.id() { return proof_only(true) }
-  before = outcome(state, viewer, now, shown)
+  before = outcome(state, viewer, now)
   if other_game is some(stored) {
     state.games.put(other_id, stored)
   } else {
     state.games.remove(other_id)
   }
 
-  after = outcome(state, viewer, now, shown)
+  after = outcome(state, viewer, now)
   proof_only(identical(before, after))
 }
