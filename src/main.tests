@@ -6,8 +6,8 @@ import tasks
 import server/access_test { Customer }
 import server/request_search
 import server/scenarios {
-  Reply, TestClient, anonymous, as_user, day, kill, main_host, move_clock, power_loss, send_sigterm,
-  send_unlogged, set_disk_fault, start, wait, write_file,
+  Reply, TestClient, anonymous, as_user, close, day, kill, listen_at, main_host, move_clock,
+  power_loss, run_command, send_sigterm, send_unlogged, set_disk_fault, start, wait, write_file,
 }
 import server/two_worlds
 import ./calendar { TimeOfDay }
@@ -1495,9 +1495,11 @@ fn set_pace(client: TestClient, pace: Int) -> Reply {
   client.put("/district/clock", json.object().put("pace", pace).finish())
 }
 
-// The time that's shown, as minutes since the season began.
-fn minute_shown(client: TestClient) -> Int {
-  parts = time_shown(client).replace(":", " ").words().filter_map(word => word.to_int())
+fn minute_shown(client: TestClient) -> Int { minute_of(time_shown(client)) }
+
+// A time such as "day 2 06:30", as minutes since the season began.
+fn minute_of(time: Str) -> Int {
+  parts = time.replace(":", " ").words().filter_map(word => word.to_int())
   ((parts[0] - 1) * 24 + parts[1]) * 60 + parts[2]
 }
 
@@ -1711,6 +1713,88 @@ test "an earlier build's districts open at the times that it would show, and car
     wait(5m)
     expect clients.map(client => time_shown(client))
       == ["day 2 07:00", "day 15 00:00", "day 6 06:00"]
+  })
+}
+
+test "an earlier build's data isn't played by the date once an order has been saved"
+    with scenarios {
+  with_old_data(() => {
+    leave_free(100_000)  // That's too little for the time to be saved by itself.
+    start([])
+    wait(10m)
+    (ann, cy) = (log_in("ann"), log_in("cy"))
+    stood_at = minute_shown(ann)
+    expect 1_440 <= stood_at <= 1_464 and hold_dryer(cy).status() == 200
+
+    kill()
+    wait(15h)
+    start([])
+    expect stood_at <= minute_shown(ann) <= stood_at + 24
+  })
+}
+
+test "a clean stop counts no more than it lasted, even just after the date was put right"
+    with scenarios {
+  with_server(() => {
+    error = each(-day, day)
+    move_clock(error)
+    ann = at_four_oclock()
+    move_clock(-error)
+    send_sigterm()
+    wait(5s)
+    start([])
+    expect 240 <= minute_shown(ann) <= 242
+  })
+}
+
+test "restarts on a full disk undo nothing, and don't add up" with scenarios {
+  with_server(() => {
+    ann = at_four_oclock()
+    set_disk_fault(:full)
+    wait(5m)
+    stood_at = minute_shown(ann)
+    for _ in 0..3 {
+      kill()
+      wait(5m)
+      start([])
+      expect minute_shown(ann) == stood_at
+    }
+  })
+}
+
+test "starts that can't listen count as part of the outage" with scenarios {
+  with_server(() => {
+    ann = at_four_oclock()
+    kill()
+    listen_at("another program", 8090)
+    for _ in 0..5 {
+      wait(30s)
+      expect run_command("").exit_code != 0
+    }
+
+    close("another program")
+    start([])
+    expect 240 <= minute_shown(ann) <= 264
+  })
+}
+
+// The time is saved during the wait, with a crash, a power loss or a disk fault at each step in
+// turn.
+test "whatever fails while the time is saved, nothing that was shown is undone" with scenarios {
+  with_server(() => {
+    ann = sign_up("ann")
+    start_racing(ann)
+    wait(9s)
+    replies = simulate(() => List.filled_by(4, _ => {
+      wait(500ms)
+      ann.get("/district")
+    }))
+
+    times = (replies.filter(reply => reply.end is :status(200)) + [ann.get("/district")]).map(
+      reply => minute_of(reply.text_at("now"))
+    )
+
+    expect times.is_sorted() and times[0] >= 9 * 24
   })
 }
 
