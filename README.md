@@ -11,7 +11,23 @@ clock, and come back to see what it cost.
 
 It listens on http://127.0.0.1:8080, and keeps its data in data/. `HOST`, `PORT` and `DATA` change
 those, and `HOSTS` lists the public names that it answers to. It opens the data of earlier builds, but
-they can't open what it saves, so back data/ up before you upgrade.
+they can't open what it saves, and it saves as soon as it starts. So back data/ up before you upgrade.
+
+### Backing up
+**Stop the service first,** and wait until it has exited. A copy that's made while it runs may not open,
+or may lack orders that had been accepted. Then copy the whole folder to a new one, and start it again.
+
+    cp -a data backup
+
+To restore a backup, stop the service, move data/ aside, copy the backup into its place, and start the
+service. Don't copy it over the old files.
+
+    mv data data.old
+    cp -a backup data
+
+Accounts and districts are then as they were when the service was stopped for that backup, and the time
+since counts as one outage. A backup of an earlier build's data opens at the time that that build would
+show, which goes by the date.
 
 ## A first day
 This uses curl and jq.

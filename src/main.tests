@@ -7,7 +7,8 @@ import server/access_test { Customer }
 import server/request_search
 import server/scenarios {
   Reply, TestClient, anonymous, as_user, close, day, kill, listen_at, main_host, move_clock,
-  power_loss, run_command, send_sigterm, send_unlogged, set_disk_fault, start, wait, write_file,
+  power_loss, remove_file, run_command, send_sigterm, send_unlogged, set_disk_fault, start, wait,
+  write_file,
 }
 import server/two_worlds
 import ./calendar { TimeOfDay }
@@ -1714,6 +1715,30 @@ test "an earlier build's districts open at the times that it would show, and car
     expect clients.map(client => time_shown(client))
       == ["day 2 07:00", "day 15 00:00", "day 6 06:00"]
   })
+}
+
+test "a backup that's restored much later opens about where it was made" with scenarios {
+  with_old_data(() => {
+    start([])
+    ann = log_in("ann")
+    expect time_shown(ann) == "day 2 00:00"
+    send_sigterm()
+    backup = data_files()
+
+    start([])
+    expect skip(ann, 100).status() == 200
+    send_sigterm()
+    wait(15h)
+
+    for (path, _) in data_files() { remove_file(path) }
+    for (path, bytes) in backup { write_file(path, bytes) }
+    start([])
+    expect 1_440 <= minute_shown(log_in("ann")) <= 1_464
+  })
+}
+
+fn data_files() -> List<(Text, List<u8>)> {
+  main_host().edit_disk(disk => disk.files.map((path, bytes) => (copy path, copy bytes)))
 }
 
 test "an earlier build's data isn't played by the date once an order has been saved"
