@@ -2,12 +2,14 @@
 
 ## Open questions
 Neither SPEC.md nor a ticket settles these. Each has the answer that the program gives today.
-- **Should a start that's ordered during a cleaning be kept until that ends?** The ticket lets me start
-  "a dryer that's standing", but rule 3 outranks that. The start gets 409 `still_cleaning`, or `no_milk`
-  if the silo is empty too, and isn't remembered.
-- **When was a trip `due`, if it has been overdue since a save at version 1?** That version didn't
-  record when a wait began. A forecast gives the earliest time that the trip counts as having fallen
-  due, by the rule below, and that may be before its wait really began.
+- **When is a disk that's nearly full unable to save?** It may have room for one order and not another.
+  The service stops saving its time when under 256 KiB is free, which is more than the largest order
+  takes. An order that does fit lets every district run for another 54 seconds. A quota or a limit on a
+  file's size is only noticed once the time itself, some 70 bytes, can't be saved.
+- **What does a crash count if the date has changed since the last save?** Only the date can tell a
+  restart how long ago that save was. If it's earlier than the save's, the whole 54 seconds count, so
+  that nothing is undone. A smaller step back can lose as much as that step, and a step forward can gain
+  up to 54 seconds, even if it put the date right. Saves are 10 seconds apart.
 
 ## Rules that must always hold
 1. Every liter is in a tank, processed or recorded as lost.
@@ -21,7 +23,7 @@ Neither SPEC.md nor a ticket settles these. Each has the answer that the program
 7. An overdue trip is driven exactly once, unless I take it, or its day, out of my routes, or the
    season ends first.
 8. While the service is running, nothing that I've been shown is undone, whatever the machine's clock
-   does.
+   does. Nor is it by a restart, beyond README.md's limit.
 9. A forecast comes true. If I adopt its plan at its `from`, and give no other routes and no order to
    the dryer, I get exactly what it showed.
 10. Asking for a forecast changes nothing in my season, and nobody else can forecast my district.
@@ -29,6 +31,8 @@ Neither SPEC.md nor a ticket settles these. Each has the answer that the program
 12. If I hold a dryer that's shown as `running`, it draws no milk until I start it, even across a
     restart of the service.
 13. If I never give the dryer an order, my season comes out exactly as it did before it took orders.
+14. An outage or a full disk moves my season on by one real minute at most, and a change of date while
+    the service runs doesn't move it at all.
 
 ## Other rules
 - A season opens at 00:00 on day 1, with the milk of "day 0" in the farms' tanks. That milk and the
@@ -57,6 +61,8 @@ Neither SPEC.md nor a ticket settles these. Each has the answer that the program
   call, a return or an unloading in that minute hasn't come. A dryer that runs empty at `until` is in
   its `trouble`, and one that did so at `from` isn't, since the log already has that.
 - A trip's `due` is when it first fell due during its wait, even if the plan no longer lists that day.
+  One that's been overdue since a version 1 save is `due` at the earliest time that it counts as having
+  fallen due, which may be before its wait really began.
 - A farm is in `spoiled_by` if the tanker took some milk there, and the oldest in its tank at that call
   was past the limit when the load was refused.
 - A forecast or an order that's malformed gets 400, even with no district or after the season's end.
@@ -70,26 +76,25 @@ Neither SPEC.md nor a ticket settles these. Each has the answer that the program
 - The dryer's stopped time includes cleaning, waiting for milk and being held.
 - A hold or a start goes by the dryer and the silo as they're shown for that minute, so before any load
   that's delivered in it. One that changes nothing is still an order, and is saved.
+- A start during a cleaning is refused, and isn't remembered.
+- A dryer that's clean and has 2 hours' milk is `running`, in forecasts too. The log tells of its restart
+  once that minute has been played. Holding it then logs `dryer_held`, and no `dryer_restarted`.
 - A dryer that's been started can be held at once, even if it was waiting for milk. A held one needs no
   cleaning. One that's started on a small load and runs empty is cleaned as usual.
 - The log goes by how the dryer was left when a minute is played. So starting a held dryer and holding
   it again in the same minute logs nothing, and doing that to one that was waiting logs `dryer_held`.
 - A forecast plays the dryer as I've left it, on both sides of its `saving`.
-- Players set the pace, and can also stop the clock or skip ahead. A district's time passes while the
-  server is down.
-- If the machine's clock is set back, a district waits at the latest time that was shown for it, until
-  its clock catches up. An order takes effect at that time, and a skip or a new pace counts from it.
-  That holds back neither another dispatcher's district nor the same dispatcher's next season.
-- A skip doesn't end that wait. It moves the district and its clock on together, so the clock has as
-  far to catch up as before. A new pace does end it.
-- The district, the report, the log, an order's reply and the refusals `season_over`, `no_milk` and
-  `still_cleaning` each count as showing a time. A forecast counts as showing its `from`, and never its
-  `until`. The map and the other refusals don't count.
+- Players set the pace, and can also stop the clock or skip ahead.
+- An outage counts, with the time since the last save before it, for up to 54 seconds. A start that
+  can't listen, or can't save, is part of the same outage.
+- A district that an earlier build had left waiting for a clock that was set back opens at the time of
+  its last order, and runs on from there at once.
+- An earlier build's data goes by the date at each start, until this build has first saved to it.
 - A write that repeats its `Idempotency-Key` gets a copy of its first reply, with the time that that
   had, even if a later one has been shown since. That doesn't count as showing an earlier time, and
   changes nothing.
 - Looks, which include forecasts, aren't saved, work when the disk is full, and ignore any
-  `Idempotency-Key`. After a restart, a district is held only at the time of its last order.
+  `Idempotency-Key`. No restart takes a district back to before its last order.
 - A look or an order waits for any order of that dispatcher's that's still being saved, so that nothing
   is shown and then undone. One that has waited 20 seconds gets 503 `busy`, and changes nothing.
 - A dispatcher may have the replies to 100,000 writes a day kept for retries, whatever their size.

@@ -193,10 +193,21 @@ dispatcher may use 100,000 keys in a day, and after that a new one gets 429 `too
 are kept in memory. Once half of the server's is in use, nobody's new replies are kept unless they're
 small, and a retry gets 409 `already_done`. A forecast is only a look, and ignores the header.
 
-## If the machine's clock is set back
-While the service keeps running, nothing that you've been shown is undone. Your district waits at the
-latest time that you were shown until its clock catches up, and an order takes effect at that time.
-So a look while the machine's date is far ahead can end a season, even if the date is then put right.
+## Outages, a full disk and the machine's date
+Your clock counts only the real time in which the service is running and able to save. It runs while
+you're away, and a crash loses none of that time. Time that wasn't counted costs nothing, and is never
+made up.
+- **An outage** counts for one real minute at most, and if the date is right, for no more than it
+  lasted. Your district then carries on at its pace.
+- **While nothing can be saved,** districts stand still after one real minute at most, and looks still
+  work. They carry on within a minute of saving working again. A disk with under 256 KiB free counts as
+  full, since a large order might not fit.
+- **Changing the machine's date** while the service runs makes no difference to any district. Retry keys
+  and sign-ins do go by that date.
+- **An earlier build's data** opens at the time that that build would show, so a season that's over stays
+  over. These rules apply from then on.
+
+While the service keeps running, nothing that you've been shown is undone.
 
 **The limit is a restart.** Looks aren't saved, so they work when the disk is full. But a restart may
 undo what was only looked at, if the clock was set back or an order was answered 503 `unsure`.
@@ -236,8 +247,12 @@ undo what was only looked at, if the clock was set back or an order was answered
 
 **Time and privacy**
 - A district comes out the same whether it's played to a given minute at once or with stops.
-- As long as the server remembers the time that you were last shown, your next look carries on from
-  there, whatever the machine's clock reads. A time from another season has no effect.
+- While the service runs, the time that it has counted never goes back, or gains more than has passed
+  since it was last read. With no order in between, a look at a later count carries on from an earlier
+  one. A time from another season has no effect.
+- From the time that was last saved, the count runs for 54 seconds and then stands still. A restart puts
+  it a minute past that save at most. It loses nothing unless the date was set back, and if the date is
+  right, it gains no more than the outage lasted.
 - No request changes a district's past as it was last saved, short of giving it up. Its time doesn't go
   back, its log's entries and finished days stay as they are, no total falls, and nothing is added for
   an earlier time. Every save checks this too.
@@ -257,8 +272,9 @@ checked again when a saved one is read. These parts of the rules above are only 
   are proved for each time that the work is done, but not that it's done whenever it's due.
 - **What becomes of an overdue trip:** that it's driven, is cancelled when it should be, and is carried
   over from an old save.
-- **That the server remembers each time that it shows,** and starts later looks and orders from it.
-  Until your next order is saved, that's all that protects what you've only looked at.
+- **That the service keeps its count as it should:** that it saves it every ten seconds and with each
+  order, runs on only after a save that worked, and takes each look's and order's time from it. So is
+  the time at which an earlier build's district opens.
 
 ## What's only tested
 - Yields, driving, that a route which falls due is driven once, the order of the queues and of the
@@ -269,7 +285,8 @@ checked again when a saved one is read. These parts of the rules above are only 
   map have tests of their own.
 - When the log tells of a hold or a start, and that a season with no order to the dryer comes out as
   it did before there were such orders.
-- The clock, including steps either way in the machine's, crashes and disk faults, and that
-  simultaneous requests are answered as if they had come one at a time.
+- A district's pace, through outages, changes of date, crashes and disk faults, and that simultaneous
+  requests are answered as if they had come one at a time.
+- That a backup can be restored.
 - That no route's reply, including those for joining and logging in, tells an outsider about your
   district.
