@@ -1,38 +1,23 @@
 # Notes
 
-## Open questions
-Neither SPEC.md nor a ticket settles these. Each has the answer that the program gives today.
-- **When is a disk that's nearly full unable to save?** It may have room for one order and not another.
-  The service stops saving its time when under 256 KiB is free, which is more than the largest order
-  takes. An order that does fit lets every district run for another 54 seconds. A quota or a limit on a
-  file's size is only noticed once the time itself, some 70 bytes, can't be saved.
-- **What does a crash count if the date has changed since the last save?** Only the date can tell a
-  restart how long ago that save was. If it's earlier than the save's, the whole 54 seconds count, so
-  that nothing is undone. A smaller step back can lose as much as that step, and a step forward can gain
-  up to 54 seconds, even if it put the date right. Saves are 10 seconds apart.
-
 ## Rules that must always hold
 1. Every liter is in a tank, processed or recorded as lost.
 2. A mixed load is as old as its oldest milk. It's refused once that passes the limit, and never
    before.
 3. A dryer that runs empty finishes its cleaning before it restarts.
 4. No tank, tanker or silo holds more than fits in it, or less than nothing.
-5. My season comes out the same however often I look, and nothing I do changes what has already
-   happened.
-6. Nobody else can see or change my district.
+5. What has happened, or has been shown to me, stays as it was. Nothing that I do changes it, and nor
+   does a restart, beyond README.md's limits. Looking, asking for a forecast and changing the machine's
+   date while the service runs make no difference to my season at all.
+6. Nobody else can see, forecast or change my district.
 7. An overdue trip is driven exactly once, unless I take it, or its day, out of my routes, or the
    season ends first.
-8. While the service is running, nothing that I've been shown is undone, whatever the machine's clock
-   does. Nor is it by a restart, beyond README.md's limit.
-9. A forecast comes true. If I adopt its plan at its `from`, and give no other routes and no order to
+8. A forecast comes true. If I adopt its plan at its `from`, and give no other routes and no order to
    the dryer, I get exactly what it showed.
-10. Asking for a forecast changes nothing in my season, and nobody else can forecast my district.
-11. A plan is adopted whole or not at all, even across a crash.
-12. If I hold a dryer that's shown as `running`, it draws no milk until I start it, even across a
+9. A plan is adopted whole or not at all, even across a crash.
+10. If I hold a dryer that's shown as `running`, it draws no milk until I start it, even across a
     restart of the service.
-13. If I never give the dryer an order, my season comes out exactly as it did before it took orders.
-14. An outage or a full disk moves my season on by one real minute at most, and a change of date while
-    the service runs doesn't move it at all.
+11. An outage or a full disk moves my season on by one real minute at most.
 
 ## Other rules
 - A season opens at 00:00 on day 1, with the milk of "day 0" in the farms' tanks. That milk and the

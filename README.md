@@ -212,6 +212,13 @@ While the service keeps running, nothing that you've been shown is undone.
 **The limit is a restart.** Looks aren't saved, so they work when the disk is full. But a restart may
 undo what was only looked at, if the clock was set back or an order was answered 503 `unsure`.
 
+**A restart goes by the date** to tell how long ago the last save was. Saves are 10 seconds apart, and a
+crash that comes between a change of date and the next save may gain or lose up to 54 seconds.
+
+**A nearly full disk may still take a small order,** and each one that's saved lets every district run
+for another 54 seconds. A quota or a limit on a file's size is only noticed once the time itself, which
+takes some 70 bytes, can't be saved.
+
 ## What's proved
 **Milk**
 - Every liter milked is in a farm's tank, a tanker or the silo, or was processed, spilled, dumped or
