@@ -17,7 +17,7 @@ import ./forecast { Forecast }
 import ./model { Model }
 import ./model_views
 import ./roster { Route }
-import ./log_view
+import ./log_view { EntryView, LogPage }
 
 fn with_server(scenario: fn()) { scenarios.run(main, scenario) }
 
@@ -74,16 +74,14 @@ test "farm tanks fill as a dispatcher skips ahead, until the season ends" with s
     opening = ann.get("/district")
     expect opening.text_at("farms.0.tank.good_until") == "day 2 06:00"
     expect opening.text_at("farms.0.loses_milk_at") == "day 1 16:00"
-    for hours in [0, 337] {
-      expect ann.post("/district/skip", json.object().put("hours", hours).finish()).status() == 400
-    }
+    for hours in [0, 337] { expect skip(ann, hours).status() == 400 }
 
-    later = ann.post("/district/skip", `{"hours":7}`)
+    later = skip(ann, 7)
     expect later.text_at("now") == "day 1 07:00"
     expect later.int_at("farms.0.tank.liters") > opening.int_at("farms.0.tank.liters")
 
-    expect ann.post("/district/skip", `{"hours":336}`).text_at("now") == "day 15 00:00"
-    expect ann.post("/district/skip", `{"hours":1}`).text_at("error") == "season_over"
+    expect skip(ann, 336).text_at("now") == "day 15 00:00"
+    expect skip(ann, 1).text_at("error") == "season_over"
   })
 }
 
@@ -92,22 +90,23 @@ test "a dispatcher is warned when the dryer will run empty, and sees it cleaned"
     ann = dispatcher("ann")
     expect ann.get("/district").text_at("plant.runs_empty_at") == "day 1 10:00"
 
-    emptied = ann.post("/district/skip", `{"hours":10}`)
+    emptied = skip(ann, 10)
     expect emptied.text_at("plant.dryer") == "cleaning"
     expect emptied.text_at("plant.cleaning_until") == "day 1 14:00"
-    expect ann.post("/district/skip", `{"hours":4}`).text_at("plant.dryer") == "waiting_for_milk"
+    expect skip(ann, 4).text_at("plant.dryer") == "waiting_for_milk"
   })
 }
 
-fn leave_routes(client: TestClient, tanker: Int, routes: Str) -> Reply {
-  client.put("/district/tankers/{tanker}/routes", "\{\"routes\":[{routes}]}")
+// Each route is in JSON.
+fn leave_routes(client: TestClient, tanker: Int, routes: [Text]) -> Reply {
+  client.put("/district/tankers/{tanker}/routes", "\{\"routes\":[{routes.join(",")}]}")
 }
 
 test "a tanker's routes are saved, and replace its old ones" with scenarios {
   with_server(() => {
     ann = dispatcher("ann")
-    expect leave_routes(ann, 2, `{"leaves":"23:59","farms":[3,16]}`).status() == 200
-    expect leave_routes(ann, 2, `{"leaves":"06:30","farms":[1],"days":[2,4]}`).status() == 200
+    expect leave_routes(ann, 2, [`{"leaves":"23:59","farms":[3,16]}`]).status() == 200
+    expect leave_routes(ann, 2, [`{"leaves":"06:30","farms":[1],"days":[2,4]}`]).status() == 200
 
     shown = ann.get("/district")
     expect shown.int_at("farms.0.km_from_plant") == 22
@@ -120,14 +119,14 @@ test "a tanker's routes are saved, and replace its old ones" with scenarios {
 test "routes can be sent back as they were shown, and their km is ignored" with scenarios {
   with_server(() => {
     ann = dispatcher("ann")
-    shown = leave_routes(ann, 1, `{"leaves":"06:30","farms":[1],"days":[2,4]}`)
+    shown = leave_routes(ann, 1, [`{"leaves":"06:30","farms":[1],"days":[2,4]}`])
     route = shown.json_at("tankers.0.routes.0")
     for km in ["44", "0", "-1", "9000000000"] {
-      expect leave_routes(ann, 1, route.replace("44", km)).body == shown.body
+      expect leave_routes(ann, 1, [route.replace("44", km)]).body == shown.body
     }
 
     for km in ["44.5", `"44"`, "null", `44,"miles":27`] {
-      expect leave_routes(ann, 1, route.replace("44", km)).status() == 400
+      expect leave_routes(ann, 1, [route.replace("44", km)]).status() == 400
     }
   })
 }
@@ -135,13 +134,13 @@ test "routes can be sent back as they were shown, and their km is ignored" with 
 test "a trip that's under way is finished, even if its route is taken away" with scenarios {
   with_server(() => {
     ann = dispatcher("ann")
-    _ = leave_routes(ann, 1, `{"leaves":"00:50","farms":[1]}`)
-    on_the_road = ann.post("/district/skip", `{"hours":1}`)
+    _ = leave_routes(ann, 1, [`{"leaves":"00:50","farms":[1]}`])
+    on_the_road = skip(ann, 1)
     expect on_the_road.json_at("tankers.0.doing")
       == `{"what":"driving_to_farm","farm":1,"until":"day 1 01:12"}`
 
-    expect leave_routes(ann, 1, "").status() == 200
-    expect ann.post("/district/skip", `{"hours":1}`).int_at("farms.0.tank.liters") == 0
+    expect leave_routes(ann, 1, []).status() == 200
+    expect skip(ann, 1).int_at("farms.0.tank.liters") == 0
   })
 }
 
@@ -155,14 +154,14 @@ test "a route is the same route however its days are written" with scenarios {
 
     // Ann's tanker is out when the route falls due, and she sends it again before that's back.
     ann = dispatcher("ann")
-    _ = leave_routes(ann, 1, `{"leaves":"00:00","farms":[13,6]},` + route)
-    _ = ann.post("/district/skip", `{"hours":1}`)
-    expect leave_routes(ann, 1, same_route).int_at("tankers.0.overdue.size") == 1
+    _ = leave_routes(ann, 1, [`{"leaves":"00:00","farms":[13,6]}`, route])
+    _ = skip(ann, 1)
+    expect leave_routes(ann, 1, [same_route]).int_at("tankers.0.overdue.size") == 1
 
     // Bo lists it twice. The farm is 22 km from the plant.
     bo = dispatcher("bo")
-    _ = leave_routes(bo, 1, "{route},{same_route}")
-    _ = bo.post("/district/skip", `{"hours":12}`)
+    _ = leave_routes(bo, 1, [route, same_route])
+    _ = skip(bo, 12)
     expect bo.get("/district/report").int_at("season.km_driven") == 44
   })
 }
@@ -175,35 +174,29 @@ fn route_b(days: Str) -> Text { on_days(`{"leaves":"06:45","farms":[12]}`, days)
 
 fn on_days(route: Str, days: Str) -> Text { route.replace("}", ",\"days\":{days}}") }
 
-fn send(client: TestClient, routes: [Text]) -> Reply { leave_routes(client, 1, routes.join(",")) }
-
 fn skip(client: TestClient, hours: Int) -> Reply {
   client.post("/district/skip", json.object().put("hours", hours).finish())
 }
 
-// The log's entries of one kind, each as its time and its sentence.
-fn logged(client: TestClient, what: Str) -> List<Text> {
-  page = json.decode<log_view.LogPage>(client.get("/district/log?limit=1000").body)
-  page.entries.filter(entry => entry.what == what).map(entry => "{entry.at} {entry.text}")
-}
-
 fn departures(client: TestClient) -> List<Text> {
-  logged(client, "set_out").map(line => line.replace("Tanker 1 set out for ", "").trim_suffix("."))
+  log_sentences(client, "set_out")
+    .map(line => line.replace("Tanker 1 set out for ", "").trim_suffix("."))
 }
 
 test "an overdue trip is kept by new routes that still have its day" with scenarios {
   with_server(() => {
     ann = dispatcher("ann")
-    _ = send(ann, [route_a, route_b("[1,3]")])
+    _ = leave_routes(ann, 1, [route_a, route_b("[1,3]")])
     _ = skip(ann, 7)
 
-    resent = send(ann, [route_a, route_b(each("[1,3,5]", "[1]", "null"))])
+    resent = leave_routes(ann, 1, [route_a, route_b(each("[1,3,5]", "[1]", "null"))])
     expect resent.json_at("tankers.0.overdue")
       == `[{"leaves":"06:45","farms":[12],"days":[1,3],"km":92}]`
 
     _ = skip(ann, 17)
     expect departures(ann)[1..] == ["day 1 08:33 Longacre (12)"]
-    expect logged(ann, "collected").has("day 1 09:19 Tanker 1 took 17,040 L from Longacre (12).")
+    expect log_sentences(ann, "collected")
+      .has("day 1 09:19 Tanker 1 took 17,040 L from Longacre (12).")
   })
 }
 
@@ -211,12 +204,12 @@ test "an overdue trip is cancelled for good if its day, its time or its farms ch
     with scenarios {
   with_server(() => {
     (ann, first) = (dispatcher("ann"), route_b("[1,3]"))
-    _ = send(ann, [route_a, first])
+    _ = leave_routes(ann, 1, [route_a, first])
     _ = skip(ann, 7)
 
     changed = each(route_b("[3,5]"), first.replace("45", "46"), first.replace("12", "12,16"))
     for route in [changed, first] {
-      expect send(ann, [route_a, route]).json_at("tankers.0.overdue") == "[]"
+      expect leave_routes(ann, 1, [route_a, route]).json_at("tankers.0.overdue") == "[]"
     }
 
     _ = skip(ann, 17)
@@ -227,9 +220,9 @@ test "an overdue trip is cancelled for good if its day, its time or its farms ch
 test "an overdue trip that's kept keeps its place" with scenarios {
   with_server(() => {
     ann = dispatcher("ann")
-    _ = send(ann, [route_a, route_b("[1,3]"), route_c])
+    _ = leave_routes(ann, 1, [route_a, route_b("[1,3]"), route_c])
     _ = skip(ann, 7)
-    _ = send(ann, [route_c, route_b("[1,5]"), route_a])
+    _ = leave_routes(ann, 1, [route_c, route_b("[1,5]"), route_a])
     _ = skip(ann, 17)
     expect departures(ann)[1..] == ["day 1 08:33 Longacre (12)", "day 1 11:01 Inverlea (9)"]
   })
@@ -238,7 +231,9 @@ test "an overdue trip that's kept keeps its place" with scenarios {
 test "a trip that's listed twice is driven once on a day that the two share" with scenarios {
   with_server(() => {
     ann = dispatcher("ann")
-    expect send(ann, [route_b("[1,2]"), route_b("[1,3]")]).int_at("tankers.0.routes.size") == 2
+    expect leave_routes(ann, 1, [route_b("[1,2]"), route_b("[1,3]")])
+        .int_at("tankers.0.routes.size")
+      == 2
     _ = skip(ann, 72)
     expect departures(ann) == [1, 2, 3].map(number => "day {number} 06:45 Longacre (12)")
   })
@@ -248,11 +243,11 @@ test "a trip that's overdue past midnight goes by the day on which it fell due" 
   with_server(() => {
     ann = dispatcher("ann")
     (first, second) = (`{"leaves":"23:00","farms":[5]}`, `{"leaves":"23:30","farms":[11]}`)
-    _ = send(ann, [first, on_days(second, "[1]")])
+    _ = leave_routes(ann, 1, [first, on_days(second, "[1]")])
     _ = skip(ann, 24)
 
     (days, is_kept) = each(("[1,4]", true), ("[2,4]", false))
-    _ = send(ann, [first, on_days(second, days)])
+    _ = leave_routes(ann, 1, [first, on_days(second, days)])
     _ = skip(ann, 12)
     times = departures(ann)[1..].map(line => line[..11])
     expect times == if is_kept { ["day 2 02:22"] } else { [] }
@@ -264,11 +259,11 @@ test "a trip that fell due on two days is kept by either of them, and driven onc
     ann = dispatcher("ann")
     backlog = List.filled_by(16, i => on_days("\{\"leaves\":\"00:00\",\"farms\":[{i + 1}]}", "[1]"))
     last = `{"leaves":"00:30","farms":[11,1]}`
-    _ = send(ann, backlog + [on_days(last, "[1,2]")])
+    _ = leave_routes(ann, 1, backlog + [on_days(last, "[1,2]")])
     expect skip(ann, 25).json_at("tankers.0.overdue").count("00:30") == 1
 
     (days, is_kept) = each(("[1]", true), ("[2]", true), ("[3]", false))
-    resent = send(ann, backlog + [on_days(last, days)])
+    resent = leave_routes(ann, 1, backlog + [on_days(last, days)])
     expect resent.json_at("tankers.0.overdue").contains("00:30") == is_kept
 
     _ = skip(ann, 22)
@@ -280,7 +275,7 @@ test "a trip that fell due on two days is kept by either of them, and driven onc
 test "a route that can't be driven is refused" with scenarios {
   with_server(() => {
     ann = dispatcher("ann")
-    for tanker in [0, 4] { expect leave_routes(ann, tanker, "").status() == 404 }
+    for tanker in [0, 4] { expect leave_routes(ann, tanker, []).status() == 404 }
     for route in [
       `{"leaves":"24:00","farms":[1]}`,
       `{"leaves":"06:60","farms":[1]}`,
@@ -293,7 +288,7 @@ test "a route that can't be driven is refused" with scenarios {
       `{"leaves":"06:00","farms":[1],"days":[]}`,
       `{"leaves":"06:00","farms":[1],"days":[15]}`,
     ] {
-      expect leave_routes(ann, 1, route).status() == 400
+      expect leave_routes(ann, 1, [route]).status() == 400
     }
   })
 }
@@ -301,8 +296,9 @@ test "a route that can't be driven is refused" with scenarios {
 test "a tanker may have 112 routes, and no more" with scenarios {
   with_server(() => {
     ann = dispatcher("ann")
-    expect send(ann, List.filled(112, Text(route_a))).int_at("tankers.0.routes.size") == 112
-    expect send(ann, List.filled(113, Text(route_a))).status() == 400
+    expect leave_routes(ann, 1, List.filled(112, Text(route_a))).int_at("tankers.0.routes.size")
+      == 112
+    expect leave_routes(ann, 1, List.filled(113, Text(route_a))).status() == 400
   })
 }
 
@@ -323,30 +319,29 @@ test "the district runs on while its dispatcher is away, and after a restart" wi
   with_server(() => {
     (ann, bo) = (dispatcher("ann"), dispatcher("bo"))
     for client in [ann, bo] {
-      _ = leave_routes(client, 1, `{"leaves":"07:00","farms":[1,2]}`)
+      _ = leave_routes(client, 1, [`{"leaves":"07:00","farms":[1,2]}`])
     }
 
-    expect ann.put("/district/clock", `{"pace":1441}`).status() == 400
-    expect ann.put("/district/clock", `{"pace":24}`).int_at("pace") == 24
+    expect set_pace(ann, 1441).status() == 400
+    expect set_pace(ann, 24).int_at("pace") == 24
 
     wait(1h)
-    expect ann.get("/district").text_at("now") == "day 2 00:00"
+    expect time_shown(ann) == "day 2 00:00"
     kill()
     start([])
     wait(1h)
 
     // Bo's clock is still stopped, and skipping brings his district to the same place.
-    expect ann.put("/district/clock", `{"pace":0}`).body
-      == bo.post("/district/skip", `{"hours":48}`).body
+    expect set_pace(ann, 0).body == skip(bo, 48).body
   })
 }
 
 test "a new route isn't driven in the time that has already passed" with scenarios {
   with_server(() => {
     ann = dispatcher("ann")
-    _ = ann.put("/district/clock", `{"pace":60}`)
+    _ = set_pace(ann, 60)
     wait(8m)
-    _ = leave_routes(ann, 1, `{"leaves":"07:00","farms":[1]}`)
+    _ = leave_routes(ann, 1, [`{"leaves":"07:00","farms":[1]}`])
     wait(8m)
     expect ann.get("/district").text_at("farms.0.tank.good_until") == "day 2 06:00"
   })
@@ -358,8 +353,8 @@ test "a dispatcher comes back to distance driven, milk rejected and the dryer's 
     ann = dispatcher("ann")
 
     // The farm's oldest milk is good until 06:00, but this trip isn't back until after that.
-    _ = leave_routes(ann, 1, `{"leaves":"05:30","farms":[1],"days":[2]}`)
-    _ = ann.put("/district/clock", `{"pace":60}`)
+    _ = leave_routes(ann, 1, [`{"leaves":"05:30","farms":[1],"days":[2]}`])
+    _ = set_pace(ann, 60)
     wait(32m)
 
     shown = ann.get("/district/report")
@@ -447,7 +442,7 @@ test "a plan needs a district whose season isn't over" with scenarios {
 test "a plan that's repeated by its key doesn't undo a later one" with scenarios {
   with_server(() => {
     ann = dispatcher("ann")
-    (retrying, plan) = (ann.with_header("idempotency-key", "plan"), plan_of([(1, [route_a])]))
+    (retrying, plan) = (with_key(ann, "plan"), plan_of([(1, [route_a])]))
     first = adopt(retrying, plan)
     later = adopt(ann, plan_of([(1, []), (2, [route_a])]))
     expect adopt(retrying, plan).body == first.body and ann.get("/district").body == later.body
@@ -565,7 +560,7 @@ test "a run sheet follows each trip, and leaves out the times that haven't come"
 test "a run sheet lists an overdue trip, but not one that's under way or cancelled" with scenarios {
   with_server(() => {
     ann = dispatcher("ann")
-    _ = send(ann, [route_a, route_b("[1,3]")])
+    _ = leave_routes(ann, 1, [route_a, route_b("[1,3]")])
     _ = skip(ann, 7)
     expect ann.post("/district/forecast", `{"hours":6}`).json_at("trips") == "[{b_delivered}]"
 
@@ -621,7 +616,7 @@ test "a forecast is refused as an order would be" with scenarios {
 test "a forecast needs no disk, and ignores an idempotency key" with scenarios {
   with_server(() => {
     ann = dispatcher("ann")
-    keyed = ann.with_header("idempotency-key", "one-key")
+    keyed = with_key(ann, "one-key")
     expect try_plan(keyed, "[]", 1).text_at("until") == "day 1 01:00"
     expect skip(keyed, 2).text_at("now") == "day 1 02:00"
 
@@ -629,7 +624,7 @@ test "a forecast needs no disk, and ignores an idempotency key" with scenarios {
     expect skip(ann, 1).status() == 507
     expect try_plan(keyed, "[]", 1).text_at("until") == "day 1 03:00"
     for key in ["", "k".repeat(1_000)] {
-      expect try_plan(ann.with_header("idempotency-key", key), "[]", 1).status() == 200
+      expect try_plan(with_key(ann, key), "[]", 1).status() == 200
     }
   })
 }
@@ -655,30 +650,34 @@ test "a held dryer draws nothing and costs stopped time, until it's started" wit
     ann = dispatcher("ann")
     _ = skip(ann, 9)
     held = hold_dryer(ann)
-    expect held.body == ann.get("/district").body and read_log(ann, false) == []
+    expect held.body == ann.get("/district").body and log_kinds(ann) == []
     expect skip(ann, 3).json_at("plant")
       == `{"silo_liters":5760,"silo_capacity":92160,"liters_an_hour":5760,"dryer":"held"}`
     expect season_total(ann, "dryer_stopped_minutes") == 180
     expect season_total(ann, "cost.total") == 9_000
 
     started = start_dryer(ann)
-    expect started.text_at("plant.dryer") == "running" and logged(ann, "dryer_restarted") == []
+    expect started.text_at("plant.dryer") == "running"
+      and log_sentences(ann, "dryer_restarted") == []
     expect started.text_at("plant.runs_empty_at") == "day 1 13:00"
 
     _ = skip(ann, 2)
-    expect read_log(ann, false) == [
+    expect log_kinds(ann) == [
       ("day 1 09:00", "dryer_held"),
       ("day 1 12:00", "dryer_restarted"),
       ("day 1 13:00", "dryer_ran_empty"),
     ]
-    expect read_log(ann, true) == [("day 1 13:00", "dryer_ran_empty")]
+    expect log_kinds(ann, only_trouble: true) == [("day 1 13:00", "dryer_ran_empty")]
   })
 }
 
 test "an hour's hold saves a cleaning when a load is late" with scenarios {
   with_server(() => {
     (ann, bo) = (dispatcher("ann"), dispatcher("bo"))
-    for client in [ann, bo] { _ = send(client, [`{"leaves":"09:30","farms":[11,1]}`]) }
+    for client in [ann, bo] {
+      _ = leave_routes(client, 1, [`{"leaves":"09:30","farms":[11,1]}`])
+    }
+
     _ = skip(bo, 15)
     expect season_total(bo, "cost.total") == 12_132
 
@@ -690,7 +689,7 @@ test "an hour's hold saves a cleaning when a load is late" with scenarios {
     expect shown.text_at("plant.dryer") == "running" and shown.int_at("plant.silo_liters") == 745
     expect season_total(ann, "cost.total") == 3_132
     for client in [ann, bo] {
-      expect logged(client, "delivered")[0].starts_with("day 1 10:59")
+      expect log_sentences(client, "delivered")[0].starts_with("day 1 10:59")
     }
   })
 }
@@ -698,7 +697,7 @@ test "an hour's hold saves a cleaning when a load is late" with scenarios {
 test "a dryer that's waiting for milk can be started on a small load" with scenarios {
   with_server(() => {
     ann = dispatcher("ann")
-    _ = send(ann, [`{"leaves":"13:00","farms":[1]}`])
+    _ = leave_routes(ann, 1, [`{"leaves":"13:00","farms":[1]}`])
     waiting = skip(ann, 15)
     expect waiting.text_at("plant.dryer") == "waiting_for_milk"
     expect waiting.int_at("plant.silo_liters") == 8_165
@@ -708,7 +707,7 @@ test "a dryer that's waiting for milk can be started on a small load" with scena
     expect started.text_at("plant.runs_empty_at") == "day 1 16:26"
 
     expect skip(ann, 1).int_at("plant.silo_liters") == 2_405
-    expect logged(ann, "dryer_restarted") == ["day 1 15:00 The dryer restarted."]
+    expect log_sentences(ann, "dryer_restarted") == ["day 1 15:00 The dryer restarted."]
     expect season_total(ann, "dryer_stopped_minutes") == 300
   })
 }
@@ -722,16 +721,16 @@ test "a dryer with no milk can't be started or held, and restarts by itself" wit
     held = hold_dryer(ann)
     expect held.status() == 200 and held.body == waiting.body
 
-    _ = send(ann, [`{"leaves":"15:00","farms":[11]}`])
+    _ = leave_routes(ann, 1, [`{"leaves":"15:00","farms":[11]}`])
     _ = skip(ann, 2)
-    expect logged(ann, "dryer_restarted") == ["day 1 15:52 The dryer restarted."]
+    expect log_sentences(ann, "dryer_restarted") == ["day 1 15:52 The dryer restarted."]
   })
 }
 
 test "a dryer can't be started until its cleaning is finished" with scenarios {
   with_server(() => {
     ann = dispatcher("ann")
-    _ = send(ann, [`{"leaves":"10:00","farms":[1]}`])
+    _ = leave_routes(ann, 1, [`{"leaves":"10:00","farms":[1]}`])
     expect skip(ann, 10).text_at("plant.cleaning_until") == "day 1 14:00"
     expect is_conflict(start_dryer(ann), "no_milk")
 
@@ -748,13 +747,9 @@ test "a dryer can't be started until its cleaning is finished" with scenarios {
 // It's 14:00, so the dryer's cleaning has just ended. Tanker 1 has brought these farms' milk.
 fn as_a_cleaning_ends(farms: Str) -> TestClient {
   ann = dispatcher("ann")
-  _ = send(ann, ["\{\"leaves\":\"09:30\",\"farms\":{farms}}"])
+  _ = leave_routes(ann, 1, ["\{\"leaves\":\"09:30\",\"farms\":{farms}}"])
   _ = skip(ann, 14)
   ann
-}
-
-fn dryer_entries(client: TestClient) -> List<(Text, Text)> {
-  read_log(client, false).filter(entry => entry.1.starts_with("dryer_"))
 }
 
 test "a dryer that's clean and has two hours' milk is shown as running" with scenarios {
@@ -763,7 +758,8 @@ test "a dryer that's clean and has two hours' milk is shown as running" with sce
       + `"dryer":"running","runs_empty_at":"day 1 18:08"}`
 
     ann = as_a_cleaning_ends("[11,1]")
-    expect ann.get("/district").json_at("plant") == running and logged(ann, "dryer_restarted") == []
+    expect ann.get("/district").json_at("plant") == running
+      and log_sentences(ann, "dryer_restarted") == []
 
     plan = plan_of([(1, [`{"leaves":"09:30","farms":[11,1]}`])])
     expect try_plan(dispatcher("bo"), plan, 14).json_at("district.plant") == running
@@ -777,7 +773,8 @@ test "a dryer can be held in the minute that its cleaning ends" with scenarios {
     expect skip(ann, 2).int_at("plant.silo_liters") == 23_785
     expect season_total(ann, "dryer_stopped_minutes") == 360
     expect season_total(ann, "cost.total") == 18_132
-    expect dryer_entries(ann) == [("day 1 10:00", "dryer_ran_empty"), ("day 1 14:00", "dryer_held")]
+    expect log_kinds(ann, starting_with: "dryer_")
+      == [("day 1 10:00", "dryer_ran_empty"), ("day 1 14:00", "dryer_held")]
     expect start_dryer(ann).text_at("plant.runs_empty_at") == "day 1 20:08"
   })
 }
@@ -791,7 +788,7 @@ test "a dryer restarts as its cleaning ends, unless it's left on hold" with scen
 
     expect skip(ann, 1).int_at("plant.silo_liters") == 18_025
     expect season_total(ann, "cost.total") == 12_132
-    expect dryer_entries(ann)
+    expect log_kinds(ann, starting_with: "dryer_")
       == [("day 1 10:00", "dryer_ran_empty"), ("day 1 14:00", "dryer_restarted")]
   })
 }
@@ -814,14 +811,14 @@ test "a hold that's lifted in the same minute costs nothing, and logs nothing" w
     ann = dispatcher("ann")
     for run in [true, false, false, true] { expect order_dryer(ann, run).status() == 200 }
     expect skip(ann, 1).int_at("plant.silo_liters") == 51_840
-    expect season_total(ann, "cost.total") == 0 and read_log(ann, false) == []
+    expect season_total(ann, "cost.total") == 0 and log_kinds(ann) == []
   })
 }
 
 test "tankers unload during a hold, until the silo has no room" with scenarios {
   with_server(() => {
     ann = dispatcher("ann")
-    _ = send(ann, [route_a, route_b("null")])
+    _ = leave_routes(ann, 1, [route_a, route_b("null")])
     _ = hold_dryer(ann)
     full = skip(ann, 12)
     expect full.int_at("plant.silo_liters") == 81_385
@@ -829,7 +826,7 @@ test "tankers unload during a hold, until the silo has no room" with scenarios {
 
     _ = start_dryer(ann)
     _ = skip(ann, 2)
-    expect logged(ann, "delivered")[1..] == ["day 1 13:06 Tanker 1 delivered 17,040 L."]
+    expect log_sentences(ann, "delivered")[1..] == ["day 1 13:06 Tanker 1 delivered 17,040 L."]
   })
 }
 
@@ -847,7 +844,7 @@ test "a hold outlasts a restart, and a forecast plays it on both sides" with sce
     expect tried.int_at("report.season.cost.total") == 6_000 and tried.int_at("saving") == 0
 
     expect skip(ann, 2).body == tried.json_at("district")
-    expect logged(ann, "dryer_held") == ["day 1 00:00 The dryer was put on hold."]
+    expect log_sentences(ann, "dryer_held") == ["day 1 00:00 The dryer was put on hold."]
   })
 }
 
@@ -869,7 +866,7 @@ test "an order to the dryer needs a true or a false, and a season that isn't ove
 test "a hold that's repeated by its key doesn't undo a later start" with scenarios {
   with_server(() => {
     ann = dispatcher("ann")
-    retrying = ann.with_header("idempotency-key", "hold")
+    retrying = with_key(ann, "hold")
     first = hold_dryer(retrying)
     later = start_dryer(ann)
     expect hold_dryer(retrying).body == first.body and ann.get("/district").body == later.body
@@ -881,7 +878,7 @@ type Steps = List<Step> where it.size <= 12
 
 data SentRoute is Json { leaves: Text, farms: List<Int>, days: List<Int>? }
 
-fn as_sent(routes: [Route]) -> List<Text> {
+fn routes_json(routes: [Route]) -> List<Text> {
   routes.map(route => json.encode(SentRoute {
     leaves: "{route.leaves}",
     farms: route.farms,
@@ -889,18 +886,14 @@ fn as_sent(routes: [Route]) -> List<Text> {
   }))
 }
 
-fn send_routes(client: TestClient, tanker: Int, routes: [Route]) -> Reply {
-  leave_routes(client, tanker, as_sent(routes).join(","))
-}
-
-fn sent_plan(plan: Plan) -> Text {
-  plan_of(plan.map(tanker => (Int(tanker.number), as_sent(tanker.routes))))
+fn plan_json(plan: Plan) -> Text {
+  plan_of(plan.map(tanker => (Int(tanker.number), routes_json(tanker.routes))))
 }
 
 // Forecasts a random plan, expects what the model has, and returns that plan.
 fn try_random_plan(client: TestClient, model: Model, pace: Int, edit rng: random.Rng) -> Plan {
   (plan, hours) = (model.random_plan(edit rng), rng.between(1, 72))
-  reply = try_plan(client, sent_plan(plan), hours)
+  reply = try_plan(client, plan_json(plan), hours)
   if model.now == 20_160 {
     expect reply.text_at("error") == "season_over"
   } else {
@@ -921,18 +914,36 @@ fn order_dryer_at_random(client: TestClient, edit model: Model, pace: Int, edit 
   }
 }
 
-// Reads the whole log, a page at a time.
-fn read_log(client: TestClient, only_trouble: Bool) -> List<(Text, Text)> {
-  var entries = List<(Text, Text)>(), from = 0
+// Reads the log to its end, a page at a time.
+fn whole_log(client: TestClient, only_trouble: Bool) -> List<EntryView> {
+  var entries = List<EntryView>(), from = 0
   loop {
     reply = client.get("/district/log?from={from}&limit=20&only_trouble={only_trouble}")
-    page = json.decode<log_view.LogPage>(reply.body)
+    page = json.decode<LogPage>(reply.body)
     expect page.entries.size == 20 or (page.entries.size < 20 and not page.has_more)
-    entries.extend(page.entries.map(entry => (entry.at, entry.what)))
+    entries.extend(page.entries)
     if not page.has_more { return entries }
     expect page.next > from
     from = page.next
   }
+}
+
+// Each entry's time and kind, as in ("day 1 10:00", "dryer_ran_empty").
+fn log_kinds(
+  client: TestClient,
+  only_trouble: Bool = false,
+  starting_with: Str = "",
+) -> List<(Text, Text)> {
+  whole_log(client, only_trouble)
+    .filter(entry => entry.what.starts_with(starting_with))
+    .map(entry => (entry.at, entry.what))
+}
+
+// The time and sentence of each entry of one kind, as in "day 1 15:00 The dryer restarted."
+fn log_sentences(client: TestClient, kind: Str) -> List<Text> {
+  whole_log(client, only_trouble: false)
+    .filter(entry => entry.what == kind)
+    .map(entry => "{entry.at} {entry.text}")
 }
 
 test "the server shows what the model has" (seed: Seed, steps: Steps, orders_seed: Int)
@@ -946,26 +957,24 @@ test "the server shows what the model has" (seed: Seed, steps: Steps, orders_see
       match step {
         :new_routes => {
           (tanker, routes) = model.random_orders(edit rng)
-          expect send_routes(ann, tanker, routes).status() == status
+          expect leave_routes(ann, tanker, routes_json(routes)).status() == status
           if status == 200 { model.leave_routes(tanker, routes) }
         }
         :new_plan => {
           plan = try_random_plan(ann, model, pace, edit rng)
-          expect adopt(ann, sent_plan(plan)).status() == status
+          expect adopt(ann, plan_json(plan)).status() == status
           if status == 200 { model.adopt(plan) }
         }
         :order_dryer => order_dryer_at_random(ann, edit model, pace, edit rng)
         :skip => {
           hours = rng.between(1, 100)
-          body = json.object().put("hours", hours).finish()
-          expect ann.post("/district/skip", body).status() == status
+          expect skip(ann, hours).status() == status
           model.run_until(model.now + hours * 60)
         }
         :new_pace => {
           // At these paces, the time that the requests take doesn't add up to a game minute.
           chosen = rng.between(0, 6)
-          body = json.object().put("pace", chosen).finish()
-          expect ann.put("/district/clock", body).status() == status
+          expect set_pace(ann, chosen).status() == status
           if status == 200 { pace = chosen }
         }
         :go_away => {
@@ -984,7 +993,7 @@ test "the server shows what the model has" (seed: Seed, steps: Steps, orders_see
     }
 
     for only_trouble in [false, true] {
-      expect read_log(ann, only_trouble) == model_views.log(model, only_trouble)
+      expect log_kinds(ann, only_trouble) == model_views.log(model, only_trouble)
     }
   })
 }
@@ -1002,8 +1011,8 @@ test "orders that arrive together all take effect" with scenarios {
   with_server(() => {
     ann = dispatcher("ann")
     _ = simulate(only: [], () => tasks.map_index(4, i => {
-      if i < 2 { return ann.post("/district/skip", `{"hours":1}`) }
-      leave_routes(ann, i, `{"leaves":"07:00","farms":[1]}`)
+      if i < 2 { return skip(ann, 1) }
+      leave_routes(ann, i, [`{"leaves":"07:00","farms":[1]}`])
     }))
 
     shown = ann.get("/district")
@@ -1036,12 +1045,12 @@ const tanker_2_for_1: Plan = [
 fn make_move(client: TestClient, move: Move) -> (Int, Text) {
   reply = match move {
     :look => client.get("/district")
-    :skip_an_hour => client.post("/district/skip", `{"hours":1}`)
-    :send_tanker_1 => send_routes(client, 1, [to_farm_1])
-    :send_tanker_2 => send_routes(client, 2, [to_farm_1])
-    :recall_tanker_1 => send_routes(client, 1, [])
+    :skip_an_hour => skip(client, 1)
+    :send_tanker_1 => leave_routes(client, 1, routes_json([to_farm_1]))
+    :send_tanker_2 => leave_routes(client, 2, routes_json([to_farm_1]))
+    :recall_tanker_1 => leave_routes(client, 1, [])
     :forecast => try_plan(client, "[]", 1)
-    :swap_tankers => adopt(client, sent_plan(tanker_2_for_1))
+    :swap_tankers => adopt(client, plan_json(tanker_2_for_1))
     :hold_dryer => hold_dryer(client)
     :start_dryer => start_dryer(client)
     :give_up => client.delete("/district")
@@ -1111,13 +1120,13 @@ test "what a dispatcher has been shown isn't undone by an order that was still b
     with scenarios {
   with_server(() => {
     ann = dispatcher("ann")
-    _ = leave_routes(ann, 1, `{"leaves":"00:10","farms":[1]}`)
-    _ = ann.put("/district/clock", `{"pace":1440}`)
+    _ = leave_routes(ann, 1, [`{"leaves":"00:10","farms":[1]}`])
+    _ = set_pace(ann, 1440)
 
     // The route is taken away at 00:00, but that isn't on the disk until after it would have left.
     set_disk_fault(:slow(1s))
     replies = tasks.map_index(5, i => {
-      if i == 0 { return leave_routes(ann, 1, "") }
+      if i == 0 { return leave_routes(ann, 1, []) }
       wait(500ms)
       ann.get("/district/log")
     })
@@ -1130,8 +1139,8 @@ test "what a dispatcher has been shown isn't undone by an order that was still b
 // Starts a season at the top pace, with a route that leaves at 00:10.
 fn start_racing(client: TestClient) {
   expect client.post("/district", `{"seed":7}`).status() == 201
-  _ = send(client, [`{"leaves":"00:10","farms":[1]}`])
-  _ = client.put("/district/clock", `{"pace":1440}`)
+  _ = leave_routes(client, 1, [`{"leaves":"00:10","farms":[1]}`])
+  _ = set_pace(client, 1440)
 }
 
 fn time_shown(client: TestClient) -> Text { client.get("/district").text_at("now") }
@@ -1160,7 +1169,7 @@ test "a district runs on from what was shown when the machine's clock is set bac
     move_clock(-1s)
     expect timed_paths.map(path => ann.get(path).body) == shown
 
-    recalled = send(ann, [])
+    recalled = leave_routes(ann, 1, [])
     expect recalled.text_at("now") == "day 1 00:24"
     expect recalled.text_at("tankers.0.doing.what") == "driving_to_farm"
 
@@ -1177,7 +1186,7 @@ test "a skip counts from the time that was shown, and the next season starts afr
     if each(true, false) { expect skip(ann, 1).text_at("now") == "day 1 01:24" }
     _ = ann.delete("/district")
     expect ann.post("/district", `{"seed":7}`).text_at("now") == "day 1 00:00"
-    expect ann.put("/district/clock", `{"pace":1440}`).text_at("now") == "day 1 00:00"
+    expect set_pace(ann, 1440).text_at("now") == "day 1 00:00"
     expect time_shown(ann) == "day 1 00:00"
   })
 }
@@ -1185,7 +1194,7 @@ test "a skip counts from the time that was shown, and the next season starts afr
 test "a new pace counts from the time that was shown" with scenarios {
   with_server(() => {
     ann = after_a_step_back()
-    expect ann.put("/district/clock", `{"pace":60}`).text_at("now") == "day 1 00:24"
+    expect set_pace(ann, 60).text_at("now") == "day 1 00:24"
     wait(2s)
     expect time_shown(ann) == "day 1 00:26"
   })
@@ -1216,8 +1225,8 @@ test "a season stays over once an order has been refused for that" with scenario
 test "a dryer stays stopped once a start has been refused" with scenarios {
   with_server(() => {
     ann = dispatcher("ann")
-    _ = send(ann, [`{"leaves":"10:00","farms":[1]}`])
-    _ = ann.put("/district/clock", `{"pace":60}`)
+    _ = leave_routes(ann, 1, [`{"leaves":"10:00","farms":[1]}`])
+    _ = set_pace(ann, 60)
     (away, code, time) =
       each((10m, "no_milk", "day 1 10:00"), (12m, "still_cleaning", "day 1 12:00"))
     wait(away)
@@ -1272,7 +1281,7 @@ test "a restart after the date was set back keeps the time of the last order, an
     ann = dispatcher("ann")
     _ = set_pace(ann, 60)
     wait(8s)
-    expect send(ann, []).text_at("now") == "day 1 00:08"
+    expect leave_routes(ann, 1, []).text_at("now") == "day 1 00:08"
     wait(1s)
     expect time_shown(ann) == "day 1 00:09"
 
@@ -1330,7 +1339,7 @@ type Act =
   | see_log
   | see_map
   | see_forecast
-  | send_routes
+  | leave_routes
   | order_dryer
   | skip
   | set_pace
@@ -1339,8 +1348,8 @@ type Act =
 
 // A repeat of either request, by its key, must leave the present season alone.
 fn restart_season(client: TestClient, key: Int) {
-  _ = client.with_header("idempotency-key", "give-up-{key}").delete("/district")
-  _ = client.with_header("idempotency-key", "start-{key}").post("/district", `{"seed":7}`)
+  _ = with_key(client, "give-up-{key}").delete("/district")
+  _ = with_key(client, "start-{key}").post("/district", `{"seed":7}`)
 }
 
 fn Player.act(edit self, act: Act, step: Int, edit rng: random.Rng) {
@@ -1352,12 +1361,12 @@ fn Player.act(edit self, act: Act, step: Int, edit rng: random.Rng) {
       expect @client.get("/district").body == json.encode(model_views.district(@model, @pace))
     :see_report =>
       expect @client.get("/district/report").body == json.encode(model_views.report(@model))
-    :see_log => expect read_log(@client, true) == model_views.log(@model, true)
+    :see_log => expect log_kinds(@client, only_trouble: true) == model_views.log(@model, true)
     :see_map => expect @client.get("/district/map").status() == 200
     :see_forecast => _ = try_random_plan(@client, @model, @pace, edit rng)
-    :send_routes => {
+    :leave_routes => {
       (tanker, routes) = @model.random_orders(edit rng)
-      reply = send_routes(@client, tanker, routes)
+      reply = leave_routes(@client, tanker, routes_json(routes))
       if not is_over { @model.leave_routes(tanker, routes) }
     }
     :order_dryer => order_dryer_at_random(@client, edit @model, @pace, edit rng)
@@ -1369,7 +1378,7 @@ fn Player.act(edit self, act: Act, step: Int, edit rng: random.Rng) {
     }
     :set_pace => {
       pace = 6 * rng.below(4)
-      reply = @client.put("/district/clock", json.object().put("pace", pace).finish())
+      reply = set_pace(@client, pace)
       if pace != @pace and not is_over { (@pace, @clock_minute) = (pace, @model.now) }
     }
     :next_season => {
@@ -1424,7 +1433,7 @@ test "looks and orders that race with a restless clock never go back" with scena
     calls = simulate(only: [], () => tasks.map_index(3, caller => [1s, -2s, 500ms].map(step => {
       move_clock(step * (caller + 1))
       sent = Clock.monotonic()
-      reply = if caller == 0 { send(ann, []) } else { ann.get(timed_paths[caller - 1]) }
+      reply = if caller == 0 { leave_routes(ann, 1, []) } else { ann.get(timed_paths[caller - 1]) }
       (sent, reply.text_at("now"), Clock.monotonic())
     }))).flat_map(own => own)
 
@@ -1435,25 +1444,28 @@ test "looks and orders that race with a restless clock never go back" with scena
   })
 }
 
-fn skip_hours(client: TestClient, hours: Int) -> Reply {
-  body = json.object().put("hours", hours).finish()
-  client.with_header("idempotency-key", "skip-{hours}").post("/district/skip", body)
+// The same client, whose requests all have this Idempotency-Key.
+fn with_key(client: TestClient, key: Str) -> TestClient {
+  client.with_header("idempotency-key", key)
 }
 
 // This runs many times, with a crash, a power loss or a disk fault at each write and sync in turn.
 test "whatever fails, an acknowledged skip is kept and a retry doesn't skip twice" with scenarios {
   with_server(() => {
     ann = dispatcher("ann")
-    replies = simulate(() => tasks.map_index(2, i => skip_hours(ann, i + 1)))
+    replies = simulate(() => tasks.map_index(2, i => skip(with_key(ann, "skip-{i + 1}"), i + 1)))
 
     // Skips of one and two hours each set their own bit in the hour.
-    hour = ann.get("/district").text_at("now")[6..8].to_int() else panic("not a time")
+    hour = time_shown(ann)[6..8].to_int() else panic("not a time")
     for i, reply in replies {
       if reply.end is :status(200) { expect (hour & (i + 1)) != 0 }
     }
 
-    for hours in [1, 2] { expect skip_hours(ann, hours).status() == 200 }
-    expect ann.get("/district").text_at("now") == "day 1 03:00"
+    for hours in [1, 2] {
+      expect skip(with_key(ann, "skip-{hours}"), hours).status() == 200
+    }
+
+    expect time_shown(ann) == "day 1 03:00"
   })
 }
 
@@ -1471,14 +1483,14 @@ test "whatever fails, an acknowledged hold is kept, and is logged once" with sce
     is_held = kept.text_at("plant.dryer") == "held"
     drawn = kept.int_at("plant.silo_liters") - skip(ann, 1).int_at("plant.silo_liters")
     expect drawn == if is_held { 0 } else { 5_760 }
-    expect read_log(ann, false).map(entry => entry.1) == if is_held { ["dryer_held"] } else { [] }
+    expect log_kinds(ann).map(entry => entry.1) == if is_held { ["dryer_held"] } else { [] }
   })
 }
 
 test "a hold and a start each outlast a power loss while the clock runs" with scenarios {
   with_server(() => {
     ann = dispatcher("ann")
-    _ = ann.put("/district/clock", `{"pace":6}`)
+    _ = set_pace(ann, 6)
     for (run, liters) in [(false, 57_600), (true, 51_840)] {
       expect order_dryer(ann, run).status() == 200
       power_loss()
@@ -1487,8 +1499,7 @@ test "a hold and a start each outlast a power loss while the clock runs" with sc
       expect ann.get("/district").int_at("plant.silo_liters") == liters
     }
 
-    expect read_log(ann, false)
-      == [("day 1 00:00", "dryer_held"), ("day 1 01:00", "dryer_restarted")]
+    expect log_kinds(ann) == [("day 1 00:00", "dryer_held"), ("day 1 01:00", "dryer_restarted")]
   })
 }
 
@@ -1598,7 +1609,7 @@ test "a district stands still if the disk has room for the time, but not for an 
     with scenarios {
   with_server(() => {
     ann = dispatcher("ann")
-    _ = send(ann, List.filled(112, Text(route_a)))
+    _ = leave_routes(ann, 1, List.filled(112, Text(route_a)))
     _ = set_pace(ann, 24)
     wait(10m)
     leave_free(1_500)
@@ -1669,7 +1680,7 @@ test "a district counts just the time in which the service runs and can save" (
       later = minute_shown(ann)
       expect max(least.seconds() - 1, 0) <= later - shown <= most.seconds() + 1
       (shown, least, most) = (later, 0s, 0s)
-      if rng.below(3) == 0 { expect send(ann, [route_a]).status() == 200 }
+      if rng.below(3) == 0 { expect leave_routes(ann, 1, [route_a]).status() == 200 }
     }
   })
 }
@@ -1827,11 +1838,11 @@ test "whatever fails while the time is saved, nothing that was shown is undone" 
 fn set_up_customer(name: Str) -> Customer {
   (owner, spare) = (sign_up(name), log_in(name))
   expect owner.post("/district", `{}`).status() == 201
-  expect leave_routes(owner, 1, `{"leaves":"00:30","farms":[1,2]}`).status() == 200
+  expect leave_routes(owner, 1, [`{"leaves":"00:30","farms":[1,2]}`]).status() == 200
   expect adopt(owner, plan_of([(2, [route_a]), (3, [route_c])])).status() == 200
   expect try_plan(owner, plan_of([(1, [route_a]), (2, [route_c])]), 1).status() == 200
   expect hold_dryer(owner).status() == 200
-  expect owner.put("/district/clock", `{"pace":1}`).status() == 200
+  expect set_pace(owner, 1).status() == 200
   Customer { people: [owner], leavers: [(spare, spare.new_request("POST", "/logout", ""))] }
 }
 
@@ -1853,7 +1864,7 @@ fn join_unseen(name: Str) -> TestClient {
 
 // Sends each kind of request that an outsider needs several inputs for.
 fn pry(outsider: TestClient) {
-  _ = leave_routes(outsider, 1, "")
+  _ = leave_routes(outsider, 1, [])
   _ = try_plan(outsider, "[]", 12)
   _ = adopt(outsider, plan_of([(1, [])]))
   _ = hold_dryer(outsider)
@@ -1886,8 +1897,8 @@ test "a dispatcher with the same seed can't tell what Ann has ordered" with scen
     _ = worlds.secretly_either(
       owner: ann,
       outsiders: [bo],
-      () => leave_routes(ann, 1, `{"leaves":"00:30","farms":[1,2]}`),
-      () => ann.post("/district/skip", `{"hours":30}`),
+      () => leave_routes(ann, 1, [`{"leaves":"00:30","farms":[1,2]}`]),
+      () => skip(ann, 30),
     )
 
     pry(bo)
