@@ -1,6 +1,6 @@
 // These tests run the real server on a simulated network, disk and clock.
 import concurrency_check
-import json { Json }
+import json
 import random
 import tasks
 import server/access_test { Customer }
@@ -13,21 +13,15 @@ import server/scenarios {
 import server/two_worlds
 import ./calendar { TimeOfDay }
 import ./district { Plan, Seed, TankerRoutes }
-import ./forecast { Forecast }
 import ./model { Model }
 import ./model_views
 import ./roster { Route }
-import ./log_view { EntryView, LogPage }
-
-fn with_server(scenario: fn()) { scenarios.run(main, scenario) }
-
-fn sign_up(name: Str) -> TestClient {
-  as_user(name).with_login(anonymous().post("/join", "name={name}&password={name}+password", :form))
-}
-
-fn log_in(name: Str) -> TestClient {
-  as_user(name)
-    .with_login(anonymous().post("/login", "name={name}&password={name}+password", :form))
+import ./scenes/helpers {
+  Stop, adopt, at_four_oclock, bad_plans, departures, dispatcher, everything_shown, hold_dryer,
+  is_conflict, leave_free, leave_routes, log_in, log_kinds, log_sentences, minute_of, minute_shown,
+  on_days, order_dryer, order_dryer_at_random, plan_json, plan_of, route_a, route_b, route_c,
+  routes_json, season_total, set_pace, sign_up, skip, start_dryer, start_racing, stop_server,
+  time_shown, timed_paths, try_plan, try_random_plan, with_key, with_server,
 }
 
 test "a dispatcher gets one district, which survives a crash" with scenarios {
@@ -61,13 +55,6 @@ test "a dispatcher can give up a district, and have the same one again" with sce
   })
 }
 
-// Signs a dispatcher up, and starts their season in district 7.
-fn dispatcher(name: Str) -> TestClient {
-  client = sign_up(name)
-  expect client.post("/district", `{"seed":7}`).status() == 201
-  client
-}
-
 test "farm tanks fill as a dispatcher skips ahead, until the season ends" with scenarios {
   with_server(() => {
     ann = dispatcher("ann")
@@ -95,11 +82,6 @@ test "a dispatcher is warned when the dryer will run empty, and sees it cleaned"
     expect emptied.text_at("plant.cleaning_until") == "day 1 14:00"
     expect skip(ann, 4).text_at("plant.dryer") == "waiting_for_milk"
   })
-}
-
-// Each route is in JSON.
-fn leave_routes(client: TestClient, tanker: Int, routes: [Text]) -> Reply {
-  client.put("/district/tankers/{tanker}/routes", "\{\"routes\":[{routes.join(",")}]}")
 }
 
 test "a tanker's routes are saved, and replace its old ones" with scenarios {
@@ -164,23 +146,6 @@ test "a route is the same route however its days are written" with scenarios {
     _ = skip(bo, 12)
     expect bo.get("/district/report").int_at("season.km_driven") == 44
   })
-}
-
-// In district 7, route A keeps its tanker busy until 08:33, so B and C have to wait for it.
-const route_a = `{"leaves":"06:30","farms":[11,1]}`
-const route_c = `{"leaves":"06:50","farms":[9]}`
-
-fn route_b(days: Str) -> Text { on_days(`{"leaves":"06:45","farms":[12]}`, days) }
-
-fn on_days(route: Str, days: Str) -> Text { route.replace("}", ",\"days\":{days}}") }
-
-fn skip(client: TestClient, hours: Int) -> Reply {
-  client.post("/district/skip", json.object().put("hours", hours).finish())
-}
-
-fn departures(client: TestClient) -> List<Text> {
-  log_sentences(client, "set_out")
-    .map(line => line.replace("Tanker 1 set out for ", "").trim_suffix("."))
 }
 
 test "an overdue trip is kept by new routes that still have its day" with scenarios {
@@ -371,18 +336,6 @@ test "a dispatcher comes back to distance driven, milk rejected and the dryer's 
   })
 }
 
-// A plan's `tankers`, from each tanker's number and routes.
-fn plan_of(tankers: [(Int, List<Text>)]) -> Text {
-  listed =
-    tankers.map(((number, routes)) => { "\{\"number\":{number},\"routes\":[{routes.join(",")}]}" })
-
-  "[{listed.join(",")}]"
-}
-
-fn adopt(client: TestClient, plan: Str) -> Reply {
-  client.put("/district/routes", "\{\"tankers\":{plan}}")
-}
-
 fn route_counts(shown: Reply) -> List<Int> {
   List.filled_by(3, index => shown.int_at("tankers.{index}.routes.size"))
 }
@@ -400,20 +353,6 @@ test "a plan replaces the routes of the tankers that it lists, and no others" wi
     expect route_counts(cleared) == [1, 0, 0]
     expect cleared.json_at("tankers.0") == adopted.json_at("tankers.0")
   })
-}
-
-// Each has good routes for tanker 1, and then a fault.
-fn bad_plans() -> List<Text> {
-  faults: List<(Int, List<Text>)> = [
-    (2, [`{"leaves":"06:30","farms":[17]}`]),
-    (2, [`{"leaves":"06:30","farms":[1],"km":1.5}`]),
-    (2, List.filled(113, Text(route_a))),
-    (1, [route_a]),
-    (0, []),
-    (4, []),
-  ]
-
-  faults.map(fault => plan_of([(1, [route_a]), fault])) + [`[{"number":1}]`, `[{"routes":[]}]`]
 }
 
 test "no part of a plan is adopted if any of it is refused" with scenarios {
@@ -467,16 +406,7 @@ test "whatever fails, a plan is adopted whole or not at all" with scenarios {
   })
 }
 
-fn try_plan(client: TestClient, plan: Str, hours: Int) -> Reply {
-  client.post("/district/forecast", "\{\"tankers\":{plan},\"hours\":{hours}}")
-}
-
 fn a_and_b() -> Text { plan_of([(1, [route_a, route_b("[1,3]")])]) }
-
-// All that a dispatcher can see of their season.
-fn everything_shown(client: TestClient) -> List<Text> {
-  timed_paths.map(path => client.get(path).body)
-}
 
 test "a forecast runs to the season's end unless it's given hours, and never past it"
     with scenarios {
@@ -627,22 +557,6 @@ test "a forecast needs no disk, and ignores an idempotency key" with scenarios {
       expect try_plan(with_key(ann, key), "[]", 1).status() == 200
     }
   })
-}
-
-fn order_dryer(client: TestClient, run: Bool) -> Reply {
-  client.put("/district/dryer", json.object().put("run", run).finish())
-}
-
-fn hold_dryer(client: TestClient) -> Reply { order_dryer(client, false) }
-
-fn start_dryer(client: TestClient) -> Reply { order_dryer(client, true) }
-
-fn season_total(client: TestClient, field: Str) -> Int {
-  client.get("/district/report").int_at("season.{field}")
-}
-
-fn is_conflict(reply: Reply, code: Str) -> Bool {
-  reply.status() == 409 and reply.text_at("error") == code
 }
 
 test "a held dryer draws nothing and costs stopped time, until it's started" with scenarios {
@@ -876,76 +790,6 @@ test "a hold that's repeated by its key doesn't undo a later start" with scenari
 type Step = new_routes | new_plan | order_dryer | skip | new_pace | go_away | lose_power
 type Steps = List<Step> where it.size <= 12
 
-data SentRoute is Json { leaves: Text, farms: List<Int>, days: List<Int>? }
-
-fn routes_json(routes: [Route]) -> List<Text> {
-  routes.map(route => json.encode(SentRoute {
-    leaves: "{route.leaves}",
-    farms: route.farms,
-    days: route.days.map(days => days.map(each => Int(each))),
-  }))
-}
-
-fn plan_json(plan: Plan) -> Text {
-  plan_of(plan.map(tanker => (Int(tanker.number), routes_json(tanker.routes))))
-}
-
-// Forecasts a random plan, expects what the model has, and returns that plan.
-fn try_random_plan(client: TestClient, model: Model, pace: Int, edit rng: random.Rng) -> Plan {
-  (plan, hours) = (model.random_plan(edit rng), rng.between(1, 72))
-  reply = try_plan(client, plan_json(plan), hours)
-  if model.now == 20_160 {
-    expect reply.text_at("error") == "season_over"
-  } else {
-    model_views.audit_forecast(json.decode<Forecast>(reply.body), model, pace, plan, hours * 60)
-  }
-
-  plan
-}
-
-// Holds or starts the dryer, and expects the model's answer.
-fn order_dryer_at_random(client: TestClient, edit model: Model, pace: Int, edit rng: random.Rng) {
-  run = rng.below(2) == 0
-  refusal: Text? = if model.now == 20_160 { "season_over" } else { model.order_dryer(run) }
-  reply = order_dryer(client, run)
-  match refusal {
-    some(code) => expect is_conflict(reply, code)
-    none => expect reply.body == json.encode(model_views.district(model, pace))
-  }
-}
-
-// Reads the log to its end, a page at a time.
-fn whole_log(client: TestClient, only_trouble: Bool) -> List<EntryView> {
-  var entries = List<EntryView>(), from = 0
-  loop {
-    reply = client.get("/district/log?from={from}&limit=20&only_trouble={only_trouble}")
-    page = json.decode<LogPage>(reply.body)
-    expect page.entries.size == 20 or (page.entries.size < 20 and not page.has_more)
-    entries.extend(page.entries)
-    if not page.has_more { return entries }
-    expect page.next > from
-    from = page.next
-  }
-}
-
-// Each entry's time and kind, as in ("day 1 10:00", "dryer_ran_empty").
-fn log_kinds(
-  client: TestClient,
-  only_trouble: Bool = false,
-  starting_with: Str = "",
-) -> List<(Text, Text)> {
-  whole_log(client, only_trouble)
-    .filter(entry => entry.what.starts_with(starting_with))
-    .map(entry => (entry.at, entry.what))
-}
-
-// The time and sentence of each entry of one kind, as in "day 1 15:00 The dryer restarted."
-fn log_sentences(client: TestClient, kind: Str) -> List<Text> {
-  whole_log(client, only_trouble: false)
-    .filter(entry => entry.what == kind)
-    .map(entry => "{entry.at} {entry.text}")
-}
-
 test "the server shows what the model has" (seed: Seed, steps: Steps, orders_seed: Int)
     with scenarios {
   with_server(() => {
@@ -1136,15 +980,6 @@ test "what a dispatcher has been shown isn't undone by an order that was still b
   })
 }
 
-// Starts a season at the top pace, with a route that leaves at 00:10.
-fn start_racing(client: TestClient) {
-  expect client.post("/district", `{"seed":7}`).status() == 201
-  _ = leave_routes(client, 1, [`{"leaves":"00:10","farms":[1]}`])
-  _ = set_pace(client, 1440)
-}
-
-fn time_shown(client: TestClient) -> Text { client.get("/district").text_at("now") }
-
 // Ann is shown 00:24, and then the machine's clock is set back by as long as that took.
 fn after_a_step_back() -> TestClient {
   ann = sign_up("ann")
@@ -1154,8 +989,6 @@ fn after_a_step_back() -> TestClient {
   move_clock(-1s)
   ann
 }
-
-const timed_paths: List<Text> = ["/district", "/district/report", "/district/log"]
 
 test "a district runs on from what was shown when the machine's clock is set back" with scenarios {
   with_server(() => {
@@ -1444,11 +1277,6 @@ test "looks and orders that race with a restless clock never go back" with scena
   })
 }
 
-// The same client, whose requests all have this Idempotency-Key.
-fn with_key(client: TestClient, key: Str) -> TestClient {
-  client.with_header("idempotency-key", key)
-}
-
 // This runs many times, with a crash, a power loss or a disk fault at each write and sync in turn.
 test "whatever fails, an acknowledged skip is kept and a retry doesn't skip twice" with scenarios {
   with_server(() => {
@@ -1501,37 +1329,6 @@ test "a hold and a start each outlast a power loss while the clock runs" with sc
 
     expect log_kinds(ann) == [("day 1 00:00", "dryer_held"), ("day 1 01:00", "dryer_restarted")]
   })
-}
-
-fn set_pace(client: TestClient, pace: Int) -> Reply {
-  client.put("/district/clock", json.object().put("pace", pace).finish())
-}
-
-fn minute_shown(client: TestClient) -> Int { minute_of(time_shown(client)) }
-
-// A time such as "day 2 06:30", as minutes since the season began.
-fn minute_of(time: Str) -> Int {
-  parts = time.replace(":", " ").words().filter_map(word => word.to_int())
-  ((parts[0] - 1) * 24 + parts[1]) * 60 + parts[2]
-}
-
-// Ann has played at pace 24 for ten real minutes.
-fn at_four_oclock() -> TestClient {
-  ann = dispatcher("ann")
-  _ = set_pace(ann, 24)
-  wait(10m)
-  expect time_shown(ann) == "day 1 04:00"
-  ann
-}
-
-type Stop = cleanly | by_a_kill | by_a_power_loss
-
-fn stop_server(how: Stop) {
-  match how {
-    :cleanly => send_sigterm()
-    :by_a_kill => kill()
-    :by_a_power_loss => power_loss()
-  }
 }
 
 test "a long outage counts for a minute at most, and the district then carries on" with scenarios {
@@ -1601,8 +1398,6 @@ test "a district stands still while the disk is full, and carries on once there'
     expect 216 <= minute_shown(ann) - stood_at <= 240 and set_pace(ann, 0).status() == 200
   })
 }
-
-fn leave_free(bytes: Int) { main_host().edit_disk(disk => disk.free_bytes = bytes) }
 
 // A real disk that's full still has room in a file's last block.
 test "a district stands still if the disk has room for the time, but not for an order"
@@ -1834,7 +1629,6 @@ test "whatever fails while the time is saved, nothing that was shown is undone" 
   })
 }
 
-// The next three tests find each route by themselves.
 fn set_up_customer(name: Str) -> Customer {
   (owner, spare) = (sign_up(name), log_in(name))
   expect owner.post("/district", `{}`).status() == 201
