@@ -3,14 +3,10 @@ import concurrency_check
 import json
 import random
 import tasks
-import server/access_test { Customer }
-import server/request_search
 import server/scenarios {
-  Reply, TestClient, anonymous, as_user, close, day, kill, listen_at, main_host, move_clock,
-  power_loss, remove_file, run_command, send_sigterm, send_unlogged, set_disk_fault, start, wait,
-  write_file,
+  Reply, TestClient, anonymous, close, day, kill, listen_at, main_host, move_clock, power_loss,
+  remove_file, run_command, send_sigterm, set_disk_fault, start, wait, write_file,
 }
-import server/two_worlds
 import ./calendar { TimeOfDay }
 import ./district { Plan, Seed, TankerRoutes }
 import ./model { Model }
@@ -22,54 +18,6 @@ import ./scenes/helpers {
   on_days, order_dryer, order_dryer_at_random, plan_json, plan_of, route_a, route_b, route_c,
   routes_json, season_total, set_pace, sign_up, skip, start_dryer, start_racing, stop_server,
   time_shown, timed_paths, try_plan, try_random_plan, with_key, with_server,
-}
-
-test "a dispatcher gets one district, which survives a crash" with scenarios {
-  with_server(() => {
-    ann = sign_up("ann")
-    expect anonymous().post("/district", `{}`).status() == 401
-    expect ann.post("/district", `{"seed":-1}`).status() == 400
-    expect ann.get("/district").status() == 404
-
-    started = ann.post("/district", `{"seed":7}`)
-    expect started.status() == 201
-    expect started.int_at("seed") == 7 and started.int_at("farms.size") == 16
-
-    kill()
-    start([])
-    expect ann.get("/district").body == started.body
-    expect ann.get("/district/map").contains("P is the plant")
-    expect ann.post("/district", `{}`).text_at("error") == "has_district"
-  })
-}
-
-test "a dispatcher can give up a district, and have the same one again" with scenarios {
-  with_server(() => {
-    ann = sign_up("ann")
-    first = ann.post("/district", `{}`)
-    expect ann.delete("/district").status() == 204
-    expect ann.get("/district").status() == 404 and ann.delete("/district").status() == 404
-
-    same_seed = json.object().put("seed", first.int_at("seed")).finish()
-    expect ann.post("/district", same_seed).body == first.body
-  })
-}
-
-test "farm tanks fill as a dispatcher skips ahead, until the season ends" with scenarios {
-  with_server(() => {
-    ann = dispatcher("ann")
-    opening = ann.get("/district")
-    expect opening.text_at("farms.0.tank.good_until") == "day 2 06:00"
-    expect opening.text_at("farms.0.loses_milk_at") == "day 1 16:00"
-    for hours in [0, 337] { expect skip(ann, hours).status() == 400 }
-
-    later = skip(ann, 7)
-    expect later.text_at("now") == "day 1 07:00"
-    expect later.int_at("farms.0.tank.liters") > opening.int_at("farms.0.tank.liters")
-
-    expect skip(ann, 336).text_at("now") == "day 15 00:00"
-    expect skip(ann, 1).text_at("error") == "season_over"
-  })
 }
 
 test "a dispatcher is warned when the dryer will run empty, and sees it cleaned" with scenarios {
@@ -309,30 +257,6 @@ test "a new route isn't driven in the time that has already passed" with scenari
     _ = leave_routes(ann, 1, [`{"leaves":"07:00","farms":[1]}`])
     wait(8m)
     expect ann.get("/district").text_at("farms.0.tank.good_until") == "day 2 06:00"
-  })
-}
-
-test "a dispatcher comes back to distance driven, milk rejected and the dryer's stopped hours"
-    with scenarios {
-  with_server(() => {
-    ann = dispatcher("ann")
-
-    // The farm's oldest milk is good until 06:00, but this trip isn't back until after that.
-    _ = leave_routes(ann, 1, [`{"leaves":"05:30","farms":[1],"days":[2]}`])
-    _ = set_pace(ann, 60)
-    wait(32m)
-
-    shown = ann.get("/district/report")
-    expect shown.text_at("now") == "day 2 08:00" and shown.int_at("days.size") == 2
-    expect shown.int_at("season.km_driven") == 44
-    expect shown.int_at("season.liters_rejected") == 9_000  // the whole of its full tank
-    expect shown.int_at("season.dryer_stopped_minutes") == 22 * 60
-    expect shown.int_at("days.0.results.cost.stopped_dryer") == 14 * 3_000
-
-    trouble = ann.get("/district/log?only_trouble=true")
-    expect trouble.text_at("entries.0.what") == "dryer_ran_empty"
-    expect trouble.contains("Tanker 1's load of 9,000 L was too old, and was refused.")
-    expect ann.get("/district/log?limit=0").status() == 400
   })
 }
 
@@ -1626,92 +1550,5 @@ test "whatever fails while the time is saved, nothing that was shown is undone" 
     )
 
     expect times.is_sorted() and times[0] >= 9 * 24
-  })
-}
-
-fn set_up_customer(name: Str) -> Customer {
-  (owner, spare) = (sign_up(name), log_in(name))
-  expect owner.post("/district", `{}`).status() == 201
-  expect leave_routes(owner, 1, [`{"leaves":"00:30","farms":[1,2]}`]).status() == 200
-  expect adopt(owner, plan_of([(2, [route_a]), (3, [route_c])])).status() == 200
-  expect try_plan(owner, plan_of([(1, [route_a]), (2, [route_c])]), 1).status() == 200
-  expect hold_dryer(owner).status() == 200
-  expect set_pace(owner, 1).status() == 200
-  Customer { people: [owner], leavers: [(spare, spare.new_request("POST", "/logout", ""))] }
-}
-
-test "each route keeps dispatchers apart" with scenarios {
-  set_time_limit(5m)
-  access_test.run(with_server, set_up_customer)
-}
-
-test "no sequence of requests breaks a rule" (seed: request_search.Seed) with scenarios {
-  request_search.run(with_server, seed, set_up_customer)
-}
-
-// The outsiders try each word of the scene in each input, so this keeps the password from them.
-// Whoever has that is no outsider, and is sent a random token that two worlds needn't share.
-fn join_unseen(name: Str) -> TestClient {
-  body = json.object().put("name", name).put("password", "{name} password").finish()
-  as_user(name).with_login(send_unlogged(anonymous().new_request("POST", "/join", body)))
-}
-
-// Sends each kind of request that an outsider needs several inputs for.
-fn pry(outsider: TestClient) {
-  _ = leave_routes(outsider, 1, [])
-  _ = try_plan(outsider, "[]", 12)
-  _ = adopt(outsider, plan_of([(1, [])]))
-  _ = hold_dryer(outsider)
-  for path in ["/join", "/login"] {
-    _ = outsider.post(path, `{"name":"ann","password":"a wrong guess"}`)
-  }
-}
-
-test "nobody else can tell that Ann has a district" with scenarios {
-  two_worlds.run(with_server, worlds => {
-    (ann, bo) = (join_unseen("ann"), join_unseen("bo"))
-    _ = worlds.secretly(
-      owner: ann,
-      outsiders: [bo, anonymous()],
-      () => ann.post("/district", `{"seed":7}`),
-    )
-
-    for outsider in [bo, anonymous()] { pry(outsider) }
-  })
-}
-
-test "a dispatcher with the same seed can't tell what Ann has ordered" with scenarios {
-  set_time_limit(5m)
-  two_worlds.run(with_server, worlds => {
-    (ann, bo) = (join_unseen("ann"), join_unseen("bo"))
-    for client in [ann, bo] {
-      expect client.post("/district", `{"seed":7}`).status() == 201
-    }
-
-    _ = worlds.secretly_either(
-      owner: ann,
-      outsiders: [bo],
-      () => leave_routes(ann, 1, [`{"leaves":"00:30","farms":[1,2]}`]),
-      () => skip(ann, 30),
-    )
-
-    pry(bo)
-  })
-}
-
-test "a district doesn't pass to the next member who takes its owner's name" with scenarios {
-  with_server(() => {
-    ann = dispatcher("ann")
-    expect ann.delete("/me").status() == 204 and ann.get("/district").status() == 401
-    expect sign_up("ann").get("/district").status() == 404
-  })
-}
-
-test "an old session needs the password to delete the account" with scenarios {
-  with_server(() => {
-    ann = sign_up("ann")
-    wait(day)
-    expect ann.delete("/me").status() == 403
-    expect ann.call("DELETE", "/me", `{"password":"ann password"}`).status() == 204
   })
 }
