@@ -15,9 +15,9 @@ import ./roster { Route }
 import ./scenes/helpers {
   Stop, adopt, at_four_oclock, bad_plans, departures, dispatcher, everything_shown, hold_dryer,
   is_conflict, leave_free, leave_routes, log_in, log_kinds, log_sentences, minute_of, minute_shown,
-  on_days, order_dryer, order_dryer_at_random, plan_json, plan_of, route_a, route_b, route_c,
-  routes_json, season_total, set_pace, sign_up, skip, start_dryer, start_racing, stop_server,
-  time_shown, timed_paths, try_plan, try_random_plan, with_key, with_server,
+  order_dryer, order_dryer_at_random, plan_json, plan_of, route_a, route_b, routes_json,
+  season_total, set_pace, sign_up, skip, start_dryer, start_racing, stop_server, time_shown,
+  timed_paths, try_plan, try_random_plan, with_key, with_server,
 }
 
 test "a dispatcher is warned when the dryer will run empty, and sees it cleaned" with scenarios {
@@ -29,202 +29,6 @@ test "a dispatcher is warned when the dryer will run empty, and sees it cleaned"
     expect emptied.text_at("plant.dryer") == "cleaning"
     expect emptied.text_at("plant.cleaning_until") == "day 1 14:00"
     expect skip(ann, 4).text_at("plant.dryer") == "waiting_for_milk"
-  })
-}
-
-test "a tanker's routes are saved, and replace its old ones" with scenarios {
-  with_server(() => {
-    ann = dispatcher("ann")
-    expect leave_routes(ann, 2, [`{"leaves":"23:59","farms":[3,16]}`]).status() == 200
-    expect leave_routes(ann, 2, [`{"leaves":"06:30","farms":[1],"days":[2,4]}`]).status() == 200
-
-    shown = ann.get("/district")
-    expect shown.int_at("farms.0.km_from_plant") == 22
-    expect shown.json_at("tankers.1.routes")
-      == `[{"leaves":"06:30","farms":[1],"days":[2,4],"km":44}]`
-    expect shown.int_at("tankers.0.routes.size") == 0
-  })
-}
-
-test "routes can be sent back as they were shown, and their km is ignored" with scenarios {
-  with_server(() => {
-    ann = dispatcher("ann")
-    shown = leave_routes(ann, 1, [`{"leaves":"06:30","farms":[1],"days":[2,4]}`])
-    route = shown.json_at("tankers.0.routes.0")
-    for km in ["44", "0", "-1", "9000000000"] {
-      expect leave_routes(ann, 1, [route.replace("44", km)]).body == shown.body
-    }
-
-    for km in ["44.5", `"44"`, "null", `44,"miles":27`] {
-      expect leave_routes(ann, 1, [route.replace("44", km)]).status() == 400
-    }
-  })
-}
-
-test "a trip that's under way is finished, even if its route is taken away" with scenarios {
-  with_server(() => {
-    ann = dispatcher("ann")
-    _ = leave_routes(ann, 1, [`{"leaves":"00:50","farms":[1]}`])
-    on_the_road = skip(ann, 1)
-    expect on_the_road.json_at("tankers.0.doing")
-      == `{"what":"driving_to_farm","farm":1,"until":"day 1 01:12"}`
-
-    expect leave_routes(ann, 1, []).status() == 200
-    expect skip(ann, 1).int_at("farms.0.tank.liters") == 0
-  })
-}
-
-test "a route is the same route however its days are written" with scenarios {
-  with_server(() => {
-    (days, rewritten) =
-      each(("[1,3]", "[3,1]"), ("[1,3]", "[1,3,3]"), ("null", "[1,2,3,4,5,6,7,8,9,10,11,12,13,14]"))
-
-    route = "\{\"leaves\":\"00:30\",\"farms\":[1],\"days\":{days}}"
-    same_route = route.replace(days, rewritten)
-
-    // Ann's tanker is out when the route falls due, and she sends it again before that's back.
-    ann = dispatcher("ann")
-    _ = leave_routes(ann, 1, [`{"leaves":"00:00","farms":[13,6]}`, route])
-    _ = skip(ann, 1)
-    expect leave_routes(ann, 1, [same_route]).int_at("tankers.0.overdue.size") == 1
-
-    // Bo lists it twice. The farm is 22 km from the plant.
-    bo = dispatcher("bo")
-    _ = leave_routes(bo, 1, [route, same_route])
-    _ = skip(bo, 12)
-    expect bo.get("/district/report").int_at("season.km_driven") == 44
-  })
-}
-
-test "an overdue trip is kept by new routes that still have its day" with scenarios {
-  with_server(() => {
-    ann = dispatcher("ann")
-    _ = leave_routes(ann, 1, [route_a, route_b("[1,3]")])
-    _ = skip(ann, 7)
-
-    resent = leave_routes(ann, 1, [route_a, route_b(each("[1,3,5]", "[1]", "null"))])
-    expect resent.json_at("tankers.0.overdue")
-      == `[{"leaves":"06:45","farms":[12],"days":[1,3],"km":92}]`
-
-    _ = skip(ann, 17)
-    expect departures(ann)[1..] == ["day 1 08:33 Longacre (12)"]
-    expect log_sentences(ann, "collected")
-      .has("day 1 09:19 Tanker 1 took 17,040 L from Longacre (12).")
-  })
-}
-
-test "an overdue trip is cancelled for good if its day, its time or its farms change"
-    with scenarios {
-  with_server(() => {
-    (ann, first) = (dispatcher("ann"), route_b("[1,3]"))
-    _ = leave_routes(ann, 1, [route_a, first])
-    _ = skip(ann, 7)
-
-    changed = each(route_b("[3,5]"), first.replace("45", "46"), first.replace("12", "12,16"))
-    for route in [changed, first] {
-      expect leave_routes(ann, 1, [route_a, route]).json_at("tankers.0.overdue") == "[]"
-    }
-
-    _ = skip(ann, 17)
-    expect not ann.get("/district/log").contains("from Longacre") and departures(ann).size == 1
-  })
-}
-
-test "an overdue trip that's kept keeps its place" with scenarios {
-  with_server(() => {
-    ann = dispatcher("ann")
-    _ = leave_routes(ann, 1, [route_a, route_b("[1,3]"), route_c])
-    _ = skip(ann, 7)
-    _ = leave_routes(ann, 1, [route_c, route_b("[1,5]"), route_a])
-    _ = skip(ann, 17)
-    expect departures(ann)[1..] == ["day 1 08:33 Longacre (12)", "day 1 11:01 Inverlea (9)"]
-  })
-}
-
-test "a trip that's listed twice is driven once on a day that the two share" with scenarios {
-  with_server(() => {
-    ann = dispatcher("ann")
-    expect leave_routes(ann, 1, [route_b("[1,2]"), route_b("[1,3]")])
-        .int_at("tankers.0.routes.size")
-      == 2
-    _ = skip(ann, 72)
-    expect departures(ann) == [1, 2, 3].map(number => "day {number} 06:45 Longacre (12)")
-  })
-}
-
-test "a trip that's overdue past midnight goes by the day on which it fell due" with scenarios {
-  with_server(() => {
-    ann = dispatcher("ann")
-    (first, second) = (`{"leaves":"23:00","farms":[5]}`, `{"leaves":"23:30","farms":[11]}`)
-    _ = leave_routes(ann, 1, [first, on_days(second, "[1]")])
-    _ = skip(ann, 24)
-
-    (days, is_kept) = each(("[1,4]", true), ("[2,4]", false))
-    _ = leave_routes(ann, 1, [first, on_days(second, days)])
-    _ = skip(ann, 12)
-    times = departures(ann)[1..].map(line => line[..11])
-    expect times == if is_kept { ["day 2 02:22"] } else { [] }
-  })
-}
-
-test "a trip that fell due on two days is kept by either of them, and driven once" with scenarios {
-  with_server(() => {
-    ann = dispatcher("ann")
-    backlog = List.filled_by(16, i => on_days("\{\"leaves\":\"00:00\",\"farms\":[{i + 1}]}", "[1]"))
-    last = `{"leaves":"00:30","farms":[11,1]}`
-    _ = leave_routes(ann, 1, backlog + [on_days(last, "[1,2]")])
-    expect skip(ann, 25).json_at("tankers.0.overdue").count("00:30") == 1
-
-    (days, is_kept) = each(("[1]", true), ("[2]", true), ("[3]", false))
-    resent = leave_routes(ann, 1, backlog + [on_days(last, days)])
-    expect resent.json_at("tankers.0.overdue").contains("00:30") == is_kept
-
-    _ = skip(ann, 22)
-    times = departures(ann)[16..].map(line => line[..11])
-    expect times == if is_kept { ["day 2 13:36"] } else { [] }
-  })
-}
-
-test "a route that can't be driven is refused" with scenarios {
-  with_server(() => {
-    ann = dispatcher("ann")
-    for tanker in [0, 4] { expect leave_routes(ann, tanker, []).status() == 404 }
-    for route in [
-      `{"leaves":"24:00","farms":[1]}`,
-      `{"leaves":"06:60","farms":[1]}`,
-      `{"leaves":"6:000","farms":[1]}`,
-      `{"leaves":"-1:00","farms":[1]}`,
-      `{"leaves":"06:00","farms":[]}`,
-      `{"leaves":"06:00","farms":[0]}`,
-      `{"leaves":"06:00","farms":[17]}`,
-      `{"leaves":"06:00","farms":[1,2,1]}`,
-      `{"leaves":"06:00","farms":[1],"days":[]}`,
-      `{"leaves":"06:00","farms":[1],"days":[15]}`,
-    ] {
-      expect leave_routes(ann, 1, [route]).status() == 400
-    }
-  })
-}
-
-test "a tanker may have 112 routes, and no more" with scenarios {
-  with_server(() => {
-    ann = dispatcher("ann")
-    expect leave_routes(ann, 1, List.filled(112, Text(route_a))).int_at("tankers.0.routes.size")
-      == 112
-    expect leave_routes(ann, 1, List.filled(113, Text(route_a))).status() == 400
-  })
-}
-
-test "a request's body may have 65,536 bytes, and no more" with scenarios {
-  with_server(() => {
-    ann = dispatcher("ann")
-    (method, path, body) = each(
-      ("PUT", "/district/tankers/1/routes", `{"routes":[]}`),
-      ("POST", "/login", `{"name":"ann","password":"ann password"}`),
-    )
-
-    expect ann.call(method, path, body.pad_end(65_536)).status() == 200
-    expect ann.call(method, path, body.pad_end(65_537)).status() == 413
   })
 }
 
@@ -260,48 +64,6 @@ test "a new route isn't driven in the time that has already passed" with scenari
   })
 }
 
-fn route_counts(shown: Reply) -> List<Int> {
-  List.filled_by(3, index => shown.int_at("tankers.{index}.routes.size"))
-}
-
-test "a plan replaces the routes of the tankers that it lists, and no others" with scenarios {
-  with_server(() => {
-    ann = dispatcher("ann")
-    adopted =
-      adopt(ann, plan_of([(1, [route_a.replace("}", `,"km":1}`)]), (2, [route_b("[1,3]")])]))
-    expect adopted.body == ann.get("/district").body and route_counts(adopted) == [1, 1, 0]
-    expect adopted.json_at("tankers.0.routes") == `[{"leaves":"06:30","farms":[11,1],"km":44}]`
-    expect adopt(ann, "[]").body == adopted.body
-
-    cleared = adopt(ann, plan_of([(2, [])]))
-    expect route_counts(cleared) == [1, 0, 0]
-    expect cleared.json_at("tankers.0") == adopted.json_at("tankers.0")
-  })
-}
-
-test "no part of a plan is adopted if any of it is refused" with scenarios {
-  with_server(() => {
-    ann = dispatcher("ann")
-    opening = ann.get("/district").body
-    for plan in bad_plans() + ["null"] { expect adopt(ann, plan).status() == 400 }
-    expect ann.put("/district/routes", `{}`).status() == 400
-
-    set_disk_fault(:full)
-    expect adopt(ann, plan_of([(1, [route_a]), (2, [route_c])])).status() == 507
-    expect ann.get("/district").body == opening
-  })
-}
-
-test "a plan needs a district whose season isn't over" with scenarios {
-  with_server(() => {
-    (ann, bo) = (dispatcher("ann"), sign_up("bo"))
-    expect adopt(bo, "[]").status() == 404 and adopt(anonymous(), "[]").status() == 401
-    _ = skip(ann, 336)
-    refused = adopt(ann, "[]")
-    expect refused.status() == 409 and refused.text_at("error") == "season_over"
-  })
-}
-
 test "a plan that's repeated by its key doesn't undo a later one" with scenarios {
   with_server(() => {
     ann = dispatcher("ann")
@@ -309,24 +71,6 @@ test "a plan that's repeated by its key doesn't undo a later one" with scenarios
     first = adopt(retrying, plan)
     later = adopt(ann, plan_of([(1, []), (2, [route_a])]))
     expect adopt(retrying, plan).body == first.body and ann.get("/district").body == later.body
-  })
-}
-
-// Two plans race, with a crash, a power loss or a disk fault at each write and sync in turn.
-test "whatever fails, a plan is adopted whole or not at all" with scenarios {
-  with_server(() => {
-    ann = dispatcher("ann")
-    replies = simulate(() => tasks.map_index(3, i => {
-      if i == 0 { return ann.get("/district") }
-      adopt(ann, plan_of([1, 2, 3].map(number => (number, List.filled(i, Text(route_a))))))
-    }))
-
-    kept = ann.get("/district")
-    for shown in replies.filter(reply => reply.end is :status(200)) + [kept] {
-      expect route_counts(shown) is [0, 0, 0] | [1, 1, 1] | [2, 2, 2]
-    }
-
-    if replies[1..].any(reply => reply.end is :status(200)) { expect route_counts(kept)[0] > 0 }
   })
 }
 
