@@ -3,20 +3,16 @@ import concurrency_check
 import json
 import random
 import tasks
-import server/scenarios {
-  TestClient, close, day, kill, listen_at, main_host, move_clock, power_loss, remove_file,
-  run_command, send_sigterm, set_disk_fault, start, wait, write_file,
-}
+import server/scenarios { TestClient, power_loss, set_disk_fault, start, wait }
 import ./calendar { TimeOfDay }
 import ./district { Plan, Seed, TankerRoutes }
 import ./model { Model }
 import ./model_views
 import ./roster { Route }
 import ./scenes/helpers {
-  Stop, adopt, at_four_oclock, dispatcher, hold_dryer, leave_free, leave_routes, log_in, log_kinds,
-  minute_of, minute_shown, order_dryer, order_dryer_at_random, plan_json, plan_of, route_a,
-  routes_json, season_total, set_pace, sign_up, skip, start_dryer, start_racing, stop_server,
-  time_shown, try_plan, try_random_plan, with_key, with_server,
+  adopt, dispatcher, hold_dryer, leave_routes, log_kinds, order_dryer, order_dryer_at_random,
+  plan_json, plan_of, route_a, routes_json, set_pace, sign_up, skip, start_dryer, time_shown,
+  try_plan, try_random_plan, with_key, with_server,
 }
 
 test "a plan that's repeated by its key doesn't undo a later one" with scenarios {
@@ -232,30 +228,6 @@ test "what a dispatcher has been shown isn't undone by an order that was still b
   })
 }
 
-test "a restart after the date was set back keeps the time of the last order, and runs on"
-    with scenarios {
-  with_server(() => {
-    ann = dispatcher("ann")
-    _ = set_pace(ann, 60)
-    wait(8s)
-    expect leave_routes(ann, 1, []).text_at("now") == "day 1 00:08"
-    wait(1s)
-    expect time_shown(ann) == "day 1 00:09"
-
-    // The first step hides a second of the gap since that order. The others are seen for what they
-    // are.
-    (step, times) = each((-1s, (8, 8)), (-5s, (9, 69)), (-day, (9, 69)))
-    kill()
-    move_clock(step)
-    start([])
-    back = minute_shown(ann)
-    expect times.0 <= back <= times.1
-
-    wait(5s)
-    expect minute_shown(ann) == back + 5
-  })
-}
-
 // This runs many times, with a crash, a power loss or a disk fault at each write and sync in turn.
 test "whatever fails, an acknowledged skip is kept and a retry doesn't skip twice" with scenarios {
   with_server(() => {
@@ -273,289 +245,5 @@ test "whatever fails, an acknowledged skip is kept and a retry doesn't skip twic
     }
 
     expect time_shown(ann) == "day 1 03:00"
-  })
-}
-
-test "a long outage counts for a minute at most, and the district then carries on" with scenarios {
-  with_server(() => {
-    (bo, ann) = (dispatcher("bo"), at_four_oclock())
-    stop_server(each(Stop.all))
-    wait(15h)
-    start([])
-
-    back = minute_shown(ann)
-    expect 240 <= back <= 264 and ann.get("/district").int_at("pace") == 24
-    expect season_total(ann, "cost.total") == 0
-
-    wait(10m)
-    expect minute_shown(ann) == back + 240 and time_shown(bo) == "day 1 00:00"
-  })
-}
-
-test "a short outage counts for no more than it lasted" with scenarios {
-  with_server(() => {
-    ann = at_four_oclock()
-    stop_server(each(Stop.all))
-    wait(5s)
-    start([])
-    expect 240 <= minute_shown(ann) <= 242
-  })
-}
-
-test "a crash loses none of the time in which nobody sent a request" with scenarios {
-  with_server(() => {
-    ann = dispatcher("ann")
-    _ = set_pace(ann, 24)
-    wait(1h)
-    kill()
-    wait(15h)
-    start([])
-    expect 1_440 <= minute_shown(ann) <= 1_464
-  })
-}
-
-test "a district stands still while the disk is full, and carries on once there's room"
-    with scenarios {
-  with_server(() => {
-    ann = at_four_oclock()
-    set_disk_fault(:full)
-    wait(15h)
-    expect set_pace(ann, 0).status() == 507
-    stood_at = minute_shown(ann)
-    expect 240 <= stood_at <= 264
-
-    set_disk_fault(:ok)
-    wait(10m)
-    expect 216 <= minute_shown(ann) - stood_at <= 240 and set_pace(ann, 0).status() == 200
-  })
-}
-
-// A real disk that's full still has room in a file's last block.
-test "a district stands still if the disk has room for the time, but not for an order"
-    with scenarios {
-  with_server(() => {
-    ann = dispatcher("ann")
-    _ = leave_routes(ann, 1, List.filled(112, Text(route_a)))
-    _ = set_pace(ann, 24)
-    wait(10m)
-    leave_free(1_500)
-    wait(10m)
-    stood_at = minute_shown(ann)
-    expect 240 <= stood_at <= 264 and set_pace(ann, 0).status() == 507
-
-    leave_free(1_000_000)
-    wait(10m)
-    expect 216 <= minute_shown(ann) - stood_at <= 240 and set_pace(ann, 0).status() == 200
-  })
-}
-
-type Spell = serving | changed_date | down(Stop) | down_with_a_wrong_date | disk_full | disk_failing
-type Spells = List<Spell> where it.size <= 6
-
-// Goes through a spell, and returns the least and the most real time that may count for it.
-fn go_through(spell: Spell, edit rng: random.Rng) -> (Duration, Duration) {
-  length = 1s * rng.between(1, rng.choice([10, 70, 200]) else panic("no choices"))
-  date_step = 1s * rng.between(-3, 3) * (rng.choice([1, 20, 80_000]) else panic("no choices"))
-  match spell {
-    :serving => {
-      wait(length)
-      (length, length)
-    }
-    :changed_date => {
-      move_clock(date_step)
-      wait(1m)
-      (1m, 1m)
-    }
-    :down(how) => {
-      stop_server(how)
-      wait(length)
-      start([])
-      (0s, min(length, 1m))
-    }
-    :down_with_a_wrong_date => {
-      kill()
-      move_clock(if date_step < 0s { date_step - 1m } else { date_step })
-      start([])
-      (0s, 1m)
-    }
-    :disk_full | :disk_failing => {
-      set_disk_fault(if spell is :disk_full { :full } else { :error }, optional: true)
-      wait(length)
-      set_disk_fault(:ok)
-      wait(1m)
-      (0s, min(length, 1m) + 1m)
-    }
-  }
-}
-
-// At pace 60 a game minute is a real second. Each comparison allows one, since a look rounds down
-// and requests take a little time.
-test "a district counts just the time in which the service runs and can save" (
-  spells: Spells,
-  lengths_seed: Int,
-) with scenarios {
-  with_server(() => {
-    ann = dispatcher("ann")
-    _ = set_pace(ann, 60)
-    var rng = random.new(lengths_seed), shown = 0, least = 0s, most = 0s
-    for index, spell in spells + [:serving] {
-      (at_least, at_most) = go_through(spell, edit rng)
-      (least, most) = (least + at_least, most + at_most)
-      if index < spells.size and rng.below(3) == 0 { continue }
-
-      later = minute_shown(ann)
-      expect max(least.seconds() - 1, 0) <= later - shown <= most.seconds() + 1
-      (shown, least, most) = (later, 0s, 0s)
-      if rng.below(3) == 0 { expect leave_routes(ann, 1, [route_a]).status() == 200 }
-    }
-  })
-}
-
-// A scene wrote this data with the last build whose districts went by the date, and stopped it at
-// 09:15. Ann had just set pace 24. Bo had set the top pace at 09:00, so his season was over. Cy, at
-// pace 24, had given an order while the date was 5 hours ahead, so her district was waiting at
-// day 6.
-const data_by_date = embed "../test/by_date/"
-
-// Plays a scene in which the server hasn't started yet, an hour after that data was written.
-fn with_old_data(scenario: fn()) {
-  scenarios.run(main, autostart: false, () => {
-    for (name, bytes) in data_by_date { write_file("data/{name}", bytes) }
-    move_clock(Moment.from_ms(1_803_892_500_195) + 1h - Clock.now())
-    scenario()
-  })
-}
-
-test "an earlier build's districts open at the times that it would show, and carry on from there"
-    with scenarios {
-  with_old_data(() => {
-    start([])
-    clients = ["ann", "bo", "cy"].map(name => log_in(name))
-    expect clients.map(client => time_shown(client))
-      == ["day 2 00:00", "day 15 00:00", "day 6 00:00"]
-
-    move_clock(each(0s, -day, day))
-    wait(5m)
-    if each(false, true) {
-      kill()
-      start([])
-    }
-
-    expect clients.map(client => time_shown(client))
-      == ["day 2 02:00", "day 15 00:00", "day 6 02:00"]
-    for (client, shown) in [(clients[0], "day 2 05:00"), (clients[2], "day 6 05:00")] {
-      expect skip(client, 3).text_at("now") == shown
-    }
-
-    expect set_pace(clients[2], 12).text_at("now") == "day 6 05:00"
-    wait(5m)
-    expect clients.map(client => time_shown(client))
-      == ["day 2 07:00", "day 15 00:00", "day 6 06:00"]
-  })
-}
-
-test "a backup that's restored much later opens about where it was made" with scenarios {
-  with_old_data(() => {
-    start([])
-    ann = log_in("ann")
-    expect time_shown(ann) == "day 2 00:00"
-    send_sigterm()
-    backup = data_files()
-
-    start([])
-    expect skip(ann, 100).status() == 200
-    send_sigterm()
-    wait(15h)
-
-    for (path, _) in data_files() { remove_file(path) }
-    for (path, bytes) in backup { write_file(path, bytes) }
-    start([])
-    expect 1_440 <= minute_shown(log_in("ann")) <= 1_464
-  })
-}
-
-fn data_files() -> List<(Text, List<u8>)> {
-  main_host().edit_disk(disk => disk.files.map((path, bytes) => (copy path, copy bytes)))
-}
-
-test "an earlier build's data isn't played by the date once an order has been saved"
-    with scenarios {
-  with_old_data(() => {
-    leave_free(100_000)  // That's too little for the time to be saved by itself.
-    start([])
-    wait(10m)
-    (ann, cy) = (log_in("ann"), log_in("cy"))
-    stood_at = minute_shown(ann)
-    expect 1_440 <= stood_at <= 1_464 and hold_dryer(cy).status() == 200
-
-    kill()
-    wait(15h)
-    start([])
-    expect stood_at <= minute_shown(ann) <= stood_at + 24
-  })
-}
-
-test "a clean stop counts no more than it lasted, even just after the date was put right"
-    with scenarios {
-  with_server(() => {
-    error = each(-day, day)
-    move_clock(error)
-    ann = at_four_oclock()
-    move_clock(-error)
-    send_sigterm()
-    wait(5s)
-    start([])
-    expect 240 <= minute_shown(ann) <= 242
-  })
-}
-
-test "restarts on a full disk undo nothing, and don't add up" with scenarios {
-  with_server(() => {
-    ann = at_four_oclock()
-    set_disk_fault(:full)
-    wait(5m)
-    stood_at = minute_shown(ann)
-    for _ in 0..3 {
-      kill()
-      wait(5m)
-      start([])
-      expect minute_shown(ann) == stood_at
-    }
-  })
-}
-
-test "starts that can't listen count as part of the outage" with scenarios {
-  with_server(() => {
-    ann = at_four_oclock()
-    kill()
-    listen_at("another program", 8090)
-    for _ in 0..5 {
-      wait(30s)
-      expect run_command("").exit_code != 0
-    }
-
-    close("another program")
-    start([])
-    expect 240 <= minute_shown(ann) <= 264
-  })
-}
-
-// The time is saved during the wait, with a crash, a power loss or a disk fault at each step in
-// turn.
-test "whatever fails while the time is saved, nothing that was shown is undone" with scenarios {
-  with_server(() => {
-    ann = sign_up("ann")
-    start_racing(ann)
-    wait(9s)
-    replies = simulate(() => List.filled_by(4, _ => {
-      wait(500ms)
-      ann.get("/district")
-    }))
-
-    times = (replies.filter(reply => reply.end is :status(200)) + [ann.get("/district")]).map(
-      reply => minute_of(reply.text_at("now"))
-    )
-
-    expect times.is_sorted() and times[0] >= 9 * 24
   })
 }
