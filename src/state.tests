@@ -1,5 +1,6 @@
 // These tests break each rule in `State.rules` on purpose. The routes never do, so nothing else
 // would notice if a rule were weakened or removed.
+import ./service_time { ServiceTime }
 
 // Returns whether the rules let `user_id` make this edit, to a State in which Ann has a district.
 fn is_allowed(user_id: Str, make_edit: fn(edit State)) -> Bool {
@@ -46,4 +47,14 @@ test "a removed member's district is deleted, and nobody else's is" {
   for owner in ["ann", "bo"] { give_district(edit state, owner) }
   state.remove_member(edit tx, "ann")
   expect state.games.size() == 1 and state.games.has("bo")
+}
+
+fn stamp_after(counted: Duration) -> Stamp {
+  Stamp { time: ServiceTime { began: Moment.epoch(), counted }, date: Moment.epoch() + counted }
+}
+
+test "the stamp that has counted most is kept, whichever is recorded first" {
+  var state = State {}
+  for counted in each([20s, 10s], [10s, 20s]) { state.record(stamp_after(counted)) }
+  expect state.stamp == stamp_after(20s)
 }

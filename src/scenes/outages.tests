@@ -4,8 +4,8 @@ import server/scenarios {
   close, day, kill, listen_at, move_clock, run_command, send_sigterm, set_disk_fault, start, wait,
 }
 import ./helpers {
-  Stop, at_four_oclock, dispatcher, leave_free, leave_routes, minute_of, minute_shown, route_a,
-  season_total, set_pace, sign_up, start_racing, stop_server, time_shown, with_server,
+  Stop, at_four_oclock, dispatcher, hold_dryer, leave_free, leave_routes, minute_of, minute_shown,
+  route_a, season_total, set_pace, sign_up, start_racing, stop_server, time_shown, with_server,
 }
 
 with scenarios
@@ -130,6 +130,28 @@ test "a district stands still if the disk has room for the time, but not for an 
     leave_free(1_000_000)
     wait(10m)
     expect 216 <= minute_shown(ann) - stood_at <= 240 and set_pace(ann, 0).status() == 200
+  })
+}
+
+test "an order that fits on a nearly full disk lets the district run for another 54 seconds" {
+  with_server(() => {
+    ann = at_four_oclock()
+    leave_free(100_000)
+    wait(10m)
+    stood_at = minute_shown(ann)
+    expect 240 <= stood_at <= 264 and hold_dryer(ann).status() == 200
+
+    wait(10m)
+    expect 21 <= minute_shown(ann) - stood_at <= 22
+  })
+}
+
+test "a district stands still while saves fail, though the disk has room" {
+  with_server(() => {
+    ann = at_four_oclock()
+    set_disk_fault(:error)
+    wait(15h)
+    expect 240 <= minute_shown(ann) <= 264
   })
 }
 

@@ -10,7 +10,7 @@ import ../model_views
 import ../roster { Route }
 import ./helpers {
   adopt, dispatcher, hold_dryer, leave_routes, plan_json, routes_json, set_pace, sign_up, skip,
-  start_dryer, try_plan, with_server,
+  start_dryer, time_shown, try_plan, with_server,
 }
 
 with scenarios
@@ -54,6 +54,47 @@ test "what a dispatcher has been shown isn't undone by an order that was still b
 
     expect replies[0].text_at("now") == "day 1 00:00"
     for reply in replies[1..] { expect reply.json_at("entries") == "[]" }
+  })
+}
+
+test "a look that races with a change of season doesn't give the new one the old one's time" {
+  with_server(() => {
+    ann = dispatcher("ann")
+    old_season = skip(ann, 100)
+    expect old_season.text_at("now") == "day 5 04:00"
+
+    replies = simulate(only: [], () => tasks.map_index(3, i => {
+      if i == 0 {
+        return [ann.delete("/district"), ann.post("/district", `{"seed":8}`)]
+      }
+
+      List.filled_by(6, _ => ann.get("/district"))
+    }))
+
+    new_season = replies[0][1]
+    expect new_season.int_at("seed") == 8 and new_season.text_at("now") == "day 1 00:00"
+    for look in replies[1] + replies[2] {
+      expect look.status() == 404 or look.body == old_season.body or look.body == new_season.body
+    }
+  })
+}
+
+test "a slow save holds up its dispatcher's looks for 20 seconds at most, and nobody else's" {
+  with_server(() => {
+    (ann, bo) = (dispatcher("ann"), dispatcher("bo"))
+    looks = [(ann, "/district"), (ann, "/district/map"), (bo, "/district")]
+    set_disk_fault(:slow(25s))
+    answers = tasks.map_index(4, i => {
+      if i > 0 { wait(1s) }
+      sent = Clock.monotonic()
+      reply = if i == 0 { skip(ann, 1) } else { looks[i - 1].0.get(looks[i - 1].1) }
+      (reply, (Clock.monotonic() - sent).seconds())
+    })
+
+    expect answers.map(((reply, seconds)) => (reply.status(), seconds))
+      == [(200, 25), (503, 20), (503, 20), (200, 0)]
+    for (reply, _) in answers[1..3] { expect reply.text_at("error") == "busy" }
+    expect time_shown(ann) == "day 1 01:00"
   })
 }
 

@@ -2,8 +2,8 @@
 import tasks
 import server/scenarios
 import ./helpers {
-  adopt, dispatcher, hold_dryer, plan_of, route_a, skip, start_dryer, time_shown, with_key,
-  with_server,
+  adopt, dispatcher, hold_dryer, is_conflict, leave_routes, plan_of, route_a, skip, start_dryer,
+  time_shown, with_key, with_server,
 }
 
 with scenarios
@@ -25,6 +25,37 @@ test "a hold that's repeated by its key doesn't undo a later start" {
     first = hold_dryer(retrying)
     later = start_dryer(ann)
     expect hold_dryer(retrying).body == first.body and ann.get("/district").body == later.body
+  })
+}
+
+test "an order that's repeated by its key gets its first reply, even once the season is given up" {
+  with_server(() => {
+    ann = dispatcher("ann")
+    first = skip(with_key(ann, "k"), 1)
+    expect ann.delete("/district").status() == 204
+    expect skip(with_key(ann, "k"), 1).body == first.body and skip(ann, 1).status() == 404
+  })
+}
+
+test "a key can't be used again for a different order" {
+  with_server(() => {
+    ann = dispatcher("ann")
+    expect skip(with_key(ann, "k"), 1).status() == 200
+    expect is_conflict(skip(with_key(ann, "k"), 2), "key_reused")
+    expect time_shown(ann) == "day 1 01:00"
+  })
+}
+
+test "a refused order doesn't use up its key" {
+  with_server(() => {
+    ann = dispatcher("ann")
+    _ = leave_routes(ann, 1, [`{"leaves":"10:00","farms":[1]}`])
+    _ = skip(ann, 13)
+    expect is_conflict(start_dryer(with_key(ann, "start")), "still_cleaning")
+
+    _ = skip(ann, 1)
+    started = start_dryer(with_key(ann, "start"))
+    expect started.status() == 200 and started.text_at("plant.runs_empty_at") == "day 1 15:26"
   })
 }
 

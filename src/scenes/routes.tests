@@ -1,8 +1,8 @@
 // A tanker's routes, and the trips that fall overdue.
 import server/scenarios
 import ./helpers {
-  departures, dispatcher, leave_routes, log_sentences, on_days, route_a, route_b, route_c, skip,
-  with_server,
+  departures, dispatcher, leave_routes, log_sentences, on_days, route_a, route_b, route_c,
+  season_total, skip, with_server,
 }
 
 with scenarios
@@ -32,6 +32,20 @@ test "routes can be sent back as they were shown, and their km is ignored" {
 
     for km in ["44.5", `"44"`, "null", `44,"miles":27`] {
       expect leave_routes(ann, 1, [route.replace("44", km)]).status() == 400
+    }
+  })
+}
+
+test "a route's days are shown as they were sent, and may repeat, but there are 14 at most" {
+  with_server(() => {
+    (ann, route) = (dispatcher("ann"), `{"leaves":"06:00","farms":[1]}`)
+    shown = leave_routes(ann, 1, [on_days(route, "[3,1,1]")])
+    expect shown.json_at("tankers.0.routes.0.days") == "[3,1,1]"
+
+    _ = skip(ann, 72)
+    expect season_total(ann, "km_driven") == 88
+    for (count, status) in [(14, 200), (15, 400)] {
+      expect leave_routes(ann, 1, [on_days(route, "{List.filled(count, 1)}")]).status() == status
     }
   })
 }

@@ -75,3 +75,14 @@ test "a dispatcher comes back to distance driven, milk rejected and the dryer's 
     expect ann.get("/district/log?limit=0").status() == 400
   })
 }
+
+test "a page of the log may start past its end, and may have up to 1,000 entries" {
+  with_server(() => {
+    ann = dispatcher("ann")
+    _ = skip(ann, 10)
+    expect ann.get("/district/log?from=99999").body == `{"entries":[],"next":1,"has_more":false}`
+    for (query, status) in [("limit=1000", 200), ("limit=1001", 400), ("from=-1", 400)] {
+      expect ann.get("/district/log?{query}").status() == status
+    }
+  })
+}
