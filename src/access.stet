@@ -32,21 +32,27 @@ pub fn read_game(viewer: Viewer, stored: Private<Game>) -> read Game? {
   stored.read(viewer.reader)
 }
 
-// Returns none if the viewer hasn't started a season.
+// Returns none if the viewer has no district.
 fn from_saved_game<R: Owned>(state: State, viewer: Viewer, pick: fn(Game) -> R) -> R? {
   state.games.read(viewer.reader.owner, stored => {
     pick(read_game(viewer, stored) else panic("a game is stored under its owner's id"))
   })
 }
 
-// The time that the viewer's season has reached, or none if they haven't started one.
+// The time that the viewer's season has reached, or none if they have no district.
 pub fn own_time(state: State, viewer: Viewer, now: ServiceTime) -> SeasonTime? {
   from_saved_game(state, viewer, game => game.time_at(now))
 }
 
-// The viewer's game, played on to any `time`. Fails with 404 if they haven't started a season.
+// The viewer's game as it was last saved. Fails with 404 if they have no district.
+pub fn saved_game(state: State, viewer: Viewer) -> Game {
+  error.found(from_saved_game(state, viewer, saved => copy saved))
+}
+
+// The viewer's game, played on to the `time` that `own_time` gave. If they had no district then,
+// any that they have now has only just been started, and has nothing to catch up on.
 pub fn own_game(state: State, viewer: Viewer, time: SeasonTime?) -> Game {
-  var game = error.found(from_saved_game(state, viewer, saved => copy saved))
+  var game = saved_game(state, viewer)
   if time is some(reached) { game.catch_up(reached) }
   game
 }

@@ -15,7 +15,7 @@ import ./log_view { LogPage }
 import ./map_view
 import ./report { Report }
 import ./sent { SentPlan, SentRoutes }
-import ./service_time { ServiceTime, Stamp }
+import ./service_time { ServiceTime }
 import ./state { database }
 import ./tankers { TankerNumber }
 import ./timekeeper
@@ -54,22 +54,24 @@ fn start_season(caller: SignedIn<Text>, request: Request, new: NewSeason) -> Res
 // An order takes effect from the time that it began, but reads don't see it until it's saved. One
 // that played past that time meanwhile would show things that the order then undid. So a
 // dispatcher's orders take turns with their reads of the clock.
-//
-// `work` is given the service's time, and the time that the caller's season has reached.
-fn in_turn<R: Owned, E>(caller: SignedIn<Text>, work: fn(Stamp, SeasonTime?) -> R fails E) -> R {
-  slots.run_when_free("district {caller.id}", () => 1, 20s, () => {
-    now = timekeeper.now()
-    work(now, access.own_time(database.state(), access.viewer_for(caller), now.time))
-  }) else fail error.unavailable(code: "busy")
+fn in_turn<R: Owned, E>(caller: SignedIn<Text>, work: fn() -> R fails E) -> R {
+  slots.run_when_free("district {caller.id}", () => 1, 20s, work)
+    else fail error.unavailable(code: "busy")
 }
 
-// Reads the caller's game as it stands now.
+// Call this in the caller's turn. It's none if they have no district.
+fn time_reached(caller: SignedIn<Text>, now: ServiceTime) -> SeasonTime? {
+  access.own_time(database.state(), access.viewer_for(caller), now)
+}
+
+// Reads the caller's game as it stands now. Only the clock is read in their turn, so a long look
+// doesn't hold up their orders.
 fn look<R: Copy + Owned>(
   caller: SignedIn<Text>,
   request: Request,
   view: pure fn(Game) -> R fails error.Error,
 ) -> R {
-  time = in_turn(caller, (_, reached) => copy reached)
+  time = in_turn(caller, () => time_reached(caller, timekeeper.now().time))
   database.read(request, state => view(access.own_game(state, access.viewer_for(caller), time)))
 }
 
@@ -77,10 +79,11 @@ fn show_district(caller: SignedIn<Text>, request: Request) -> DistrictView {
   look(caller, request, game => views.of_district(game))
 }
 
-// The map is the same at any time, so the game isn't played on.
+// The map is the same at any time, so the game isn't played on. Like any look, it waits for an
+// order that's being saved.
 fn show_map(caller: SignedIn<Text>, request: Request) -> Response {
-  in_turn(caller, (_, _) => database.read(request, state => {
-    game = access.own_game(state, access.viewer_for(caller), none)
+  in_turn(caller, () => database.read(request, state => {
+    game = access.saved_game(state, access.viewer_for(caller))
     http.text(200, map_view.draw(game.district.farms))
   }))
 }
@@ -139,7 +142,11 @@ fn give_order(
   request: Request,
   order: fn(edit Game, ServiceTime) fails error.Error,
 ) -> Response {
-  in_turn(caller, (now, time) => {
+  in_turn(caller, () => {
+    now = timekeeper.now()
+    time = time_reached(caller, now.time)
+
+    // Refuse only inside the write, since a retry gets its first reply even with no district.
     response = database.write(request, caller, (state, tx) => {
       var game = access.own_game(state, access.writer_for(tx), time)
       refuse_if_over(game)

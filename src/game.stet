@@ -29,12 +29,16 @@ fn GameClock.reading(self, now: ServiceTime) -> Minute {
 }
 
 // A minute of the season that has this id.
+//
+// A request works out the time first, and fetches the game afterwards. Giving up a season and
+// starting another don't wait for the dispatcher's turn, so both can come in between. Without the
+// id, the new district would then be played on to the old one's time.
 pub data SeasonTime { season: Text, minute: Minute }
 
 pub type Game {
   pub readonly district: District,
   clock: GameClock,
-  season: Text = "",  // tells it from its dispatcher's other seasons, even with the same seed
+  season: Text = "",  // an id, which is new even if the seed isn't (see `SeasonTime`)
 }
 
 pub Game is Equal

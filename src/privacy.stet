@@ -7,15 +7,18 @@ import ./game { Game, SeasonTime }
 import ./service_time { ServiceTime }
 import ./state { State }
 
-type Outcome = shown(SeasonTime?, Game) | refused(error.Error)
+type Outcome = shown(time: SeasonTime?, saved: Game, played_on: Game) | refused(error.Error)
 
 fn outcome(state: State, viewer: Viewer, now: ServiceTime) -> Outcome {
   time = access.own_time(state, viewer, now)
-  :shown(time, access.own_game(state, viewer, time) catch refusal { return :refused(refusal) })
+  played_on = access.own_game(state, viewer, time) catch refusal { return :refused(refusal) }
+  saved = access.saved_game(state, viewer) catch refusal { return :refused(refusal) }
+  :shown(time, saved, played_on)
 }
 
-// Every look and every order starts from `own_time` and `own_game`. Whether someone else starts,
-// changes or gives up a district, those return the same time and game, or the same refusal.
+// Every look and every order starts from `own_time` and `own_game`, or from `saved_game`. Whether
+// someone else starts, changes or gives up a district, those return the same time and game, or the
+// same refusal.
 pub fn other_districts_stay_hidden(
   edit state: State,
   viewer: Viewer,

@@ -1,5 +1,5 @@
-// These tests break each rule in `State.rules` on purpose. The routes never do, so nothing else
-// would notice if a rule were weakened or removed.
+// The first three tests break each rule in `State.rules` on purpose. The routes never do, so
+// nothing else would notice if a rule were weakened or removed.
 import ./service_time { ServiceTime }
 
 // Returns whether the rules let `user_id` make this edit, to a State in which Ann has a district.
@@ -57,4 +57,16 @@ test "the stamp that has counted most is kept, whichever is recorded first" {
   var state = State {}
   for counted in each([20s, 10s], [10s, 20s]) { state.record(stamp_after(counted)) }
   expect state.stamp == stamp_after(20s)
+}
+
+// A scene seldom gets a change in between `own_time` and `own_game`, so this makes one there.
+test "a season that's started after a request has worked out the time isn't played on" {
+  viewer = access.writer_for(saved_state.fake_tx("ann", Moment.epoch()))
+  var state = State {}, first = Game(7, "first")
+  first.skip(100 * 60)
+  if each(true, false) { state.games.put("ann", Private("ann", first)) }
+  time = access.own_time(state, viewer, stamp_after(1h).time)
+
+  state.games.put("ann", Private("ann", Game(7, "second")))
+  expect access.own_game(state, viewer, time) == Game(7, "second")
 }
