@@ -59,8 +59,9 @@ test "changing the machine's date makes no difference to a district" {
   })
 }
 
-// Ann is shown 00:24, and then the machine's clock is set back by as long as that took.
-fn after_a_step_back() -> TestClient {
+// Ann has played to 00:24 at the top pace, and the machine's date has then been set back by as long
+// as that took. A district that went by the date would be at 00:00 again.
+fn with_the_date_set_back() -> TestClient {
   ann = sign_up("ann")
   start_racing(ann)
   wait(1s)
@@ -69,7 +70,7 @@ fn after_a_step_back() -> TestClient {
   ann
 }
 
-test "a district runs on from what was shown when the machine's clock is set back" {
+test "a district keeps its time and its pace when the date is set back" {
   with_server(() => {
     ann = sign_up("ann")
     start_racing(ann)
@@ -91,9 +92,9 @@ test "a district runs on from what was shown when the machine's clock is set bac
   })
 }
 
-test "a skip counts from the time that was shown, and the next season starts afresh" {
+test "setting the date back makes no difference to a skip, or to the next season" {
   with_server(() => {
-    ann = after_a_step_back()
+    ann = with_the_date_set_back()
     if each(true, false) { expect skip(ann, 1).text_at("now") == "day 1 01:24" }
     _ = ann.delete("/district")
     expect ann.post("/district", `{"seed":7}`).text_at("now") == "day 1 00:00"
@@ -102,18 +103,18 @@ test "a skip counts from the time that was shown, and the next season starts afr
   })
 }
 
-test "a new pace counts from the time that was shown" {
+test "setting the date back makes no difference to a new pace" {
   with_server(() => {
-    ann = after_a_step_back()
+    ann = with_the_date_set_back()
     expect set_pace(ann, 60).text_at("now") == "day 1 00:24"
     wait(2s)
     expect time_shown(ann) == "day 1 00:26"
   })
 }
 
-test "setting the clock back doesn't hold up a season that's started afterwards" {
+test "setting the date back makes no difference to a season that's started afterwards" {
   with_server(() => {
-    (ann, bo) = (after_a_step_back(), sign_up("bo"))
+    (ann, bo) = (with_the_date_set_back(), sign_up("bo"))
     move_clock(-30s)
     _ = ann.delete("/district")
     for client in [ann, bo] { start_racing(client) }
@@ -122,7 +123,7 @@ test "setting the clock back doesn't hold up a season that's started afterwards"
   })
 }
 
-test "a season stays over once an order has been refused for that" {
+test "setting the date back doesn't let an order into a season that's over" {
   with_server(() => {
     ann = sign_up("ann")
     start_racing(ann)
@@ -133,7 +134,7 @@ test "a season stays over once an order has been refused for that" {
   })
 }
 
-test "a dryer stays stopped once a start has been refused" {
+test "setting the date back doesn't let a refused start through" {
   with_server(() => {
     ann = dispatcher("ann")
     _ = leave_routes(ann, 1, [`{"leaves":"10:00","farms":[1]}`])
@@ -148,7 +149,7 @@ test "a dryer stays stopped once a start has been refused" {
   })
 }
 
-test "a forecast doesn't move the district's clock, or stop it" {
+test "a forecast doesn't move the district's clock or stop it, even if the date is set back" {
   with_server(() => {
     ann = sign_up("ann")
     start_racing(ann)
@@ -162,7 +163,7 @@ test "a forecast doesn't move the district's clock, or stop it" {
   })
 }
 
-test "a season stays over once a forecast has been refused" {
+test "setting the date back doesn't reopen a season in which a forecast was refused" {
   with_server(() => {
     ann = sign_up("ann")
     start_racing(ann)
@@ -174,7 +175,7 @@ test "a season stays over once a forecast has been refused" {
   })
 }
 
-test "what was shown outlasts a refusal to delete the account" {
+test "a refusal to delete the account leaves the district's time alone, whatever the date" {
   with_server(() => {
     ann = sign_up("ann")
     wait(day)
@@ -186,9 +187,9 @@ test "what was shown outlasts a refusal to delete the account" {
   })
 }
 
-test "what was shown is kept without the disk" {
+test "setting the date back makes no difference while the disk is full" {
   with_server(() => {
-    ann = after_a_step_back()
+    ann = with_the_date_set_back()
     set_disk_fault(:full)
     expect skip(ann, 1).status() == 507 and ann.delete("/district").status() == 507
     expect time_shown(ann) == "day 1 00:24"
@@ -200,7 +201,7 @@ test "what was shown is kept without the disk" {
   })
 }
 
-test "looks and orders that race with a restless clock never go back" {
+test "looks and orders that race with changes of date never go back" {
   with_server(() => {
     ann = sign_up("ann")
     start_racing(ann)
@@ -220,20 +221,19 @@ test "looks and orders that race with a restless clock never go back" {
   })
 }
 
-// A dispatcher's season, and the clock that it should keep. `model` is played only as far as they
-// have been shown. Real time is in ticks of 10 s, so that what the requests take doesn't count.
+// A dispatcher, and their season as it should now stand. Real time is in ticks of 10 s, so that
+// what the requests take doesn't count.
 data Player {
   client: TestClient,
   model: Model = Model(7),
   pace: Int = 0,
-  clock_minute: Int = 0,
   key: Int = 0,       // of the requests that started this season
-  key_age: Int? = 0,  // none once the machine's clock has made that a day, when keys lapse
+  key_age: Int? = 0,  // none once the machine's date has made that a day, when keys lapse
 }
 
-// `waited` ticks really pass, and the machine's clock is also moved by `moved`.
+// `waited` ticks really pass, and the machine's date is also moved by `moved`.
 fn Player.pass_time(edit self, waited: Int, moved: Int) {
-  @clock_minute += waited * @pace / 6
+  @model.run_until(@model.now + waited * @pace / 6)
   if @key_age is some(age) {
     is_live = age + waited + max(moved, 0) < 8_639
     @key_age = if is_live { age + waited + moved } else { none }
@@ -260,7 +260,6 @@ fn restart_season(client: TestClient, key: Int) {
 }
 
 fn Player.act(edit self, act: Act, step: Int, edit rng: random.Rng) {
-  if act is not :see_map | :next_season | :repeat_old_requests { @model.run_until(@clock_minute) }
   is_over = @model.now == 20_160
   var reply: Reply? = none
   match act {
@@ -280,13 +279,12 @@ fn Player.act(edit self, act: Act, step: Int, edit rng: random.Rng) {
     :skip => {
       hours = rng.choice([1, 1, 40, 300]) else panic("no choices")
       reply = skip(@client, hours)
-      if not is_over { @clock_minute += hours * 60 }
       @model.run_until(@model.now + hours * 60)
     }
     :set_pace => {
       pace = 6 * rng.below(4)
       reply = set_pace(@client, pace)
-      if pace != @pace and not is_over { (@pace, @clock_minute) = (pace, @model.now) }
+      if not is_over { @pace = pace }
     }
     :next_season => {
       restart_season(@client, step)
@@ -306,7 +304,7 @@ fn Player.act(edit self, act: Act, step: Int, edit rng: random.Rng) {
   }
 }
 
-test "however the machine's clock moves, each dispatcher's season goes on from what was shown" (
+test "however the date moves, each season goes by the time that has really passed" (
   acts_seed: Int,
 ) {
   with_server(() => {
@@ -317,7 +315,7 @@ test "however the machine's clock moves, each dispatcher's season goes on from w
     }
 
     for step in 1..=40 {
-      // The clock steps by less than a minute, by hours, or by most of a day.
+      // The date steps by less than a minute, by hours, or by most of a day.
       reach = rng.choice([0, 5, 5, 5, 5, 500, 500, 8_000]) else panic("no choices")
       ticks = rng.between(-reach, reach)
       waited = rng.between(0, 5)
