@@ -1,13 +1,14 @@
 // One dispatcher's district, and how it moves from one minute to the next.
-import server/store
 import ./calendar { Minute, day, season_end }
 import ./farms { Farm }
 import ./history
 import ./logbook { Logbook }
 import ./plant { Plant }
 import ./roster { Routes }
-import ./tankers { Tanker, TankerNumber, TankerV1 }
+import ./tankers { Tanker, TankerNumber }
 import ./yard
+
+part old_saves/district_v1
 
 pub type Seed = Int where 0 <= it <= 999_999_999
 
@@ -51,42 +52,6 @@ pub type District {
   }
 
 pub District is Equal
-
-pub District is store.Row {
-  version = 2
-
-  // Only the rosters differ. The upgrade is here because they don't know the time.
-  fn upgrade(take old: DistrictV1) -> District {
-    District {
-      seed: old.seed,
-      now: old.now,
-      farms: old.farms,
-      tankers: old.tankers.map(tanker => tanker.upgraded(old.now)),
-      plant: old.plant,
-      log: old.log,
-    }
-  }
-}
-
-type DistrictV1 {
-  seed: Seed,
-  now: Minute,
-  farms: List<Farm>,
-  tankers: List<TankerV1>,
-  plant: Plant,
-  log: Logbook,
-}
-  claim @log.totals.milked
-    == @farms.sum(farm => farm.tank.liters)
-      + @tankers.sum(tanker => tanker.load.liters)
-      + @plant.silo
-      + @log.totals.processed
-      + @log.totals.spilled
-      + @log.totals.dumped
-      + @log.totals.rejected
-  claim 0 <= @now <= season_end
-
-pub DistrictV1 is store.Row
 
 // No entry in the log breaks a rule of `History.allows`, and the log tells the truth: the tanks and
 // the dryer are as it says, and the silo has had no milk but its opening stock and the deliveries.

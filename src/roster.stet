@@ -3,6 +3,8 @@ import server/store
 import ./calendar { Day, Minute, TimeOfDay }
 import ./farms { FarmNumber, farm_count }
 
+part old_saves/roster_v1
+
 pub type Stops = List<FarmNumber>
   where 1 <= it.size <= farm_count and Set.of(it).size == it.size,
     "must list one or more farms, once each"
@@ -107,20 +109,4 @@ fn queue(edit overdue: List<OverdueTrip>, route: Route, now: Minute) {
 
 pub fn Roster.take_next(edit self) -> Route? {
   if @overdue.is_empty() { none } else { @overdue.remove(0).route }
-}
-
-// A roster as version 1 of District saved it, with no record of when its routes fell due.
-pub data RosterV1 { routes: Routes = [], overdue: List<Route> = [] }
-
-// Each overdue route counts as having fallen due on each of its days, before the minute `saved_at`.
-pub fn RosterV1.upgraded(self, saved_at: Minute) -> Roster {
-  var overdue = List<OverdueTrip>()
-  for route in @overdue {
-    for days_before in 0..calendar.season_days {
-      minute = days_before * calendar.day + route.leaves.minutes
-      if minute < saved_at and route.falls_due(minute) { queue(edit overdue, route, minute) }
-    }
-  }
-
-  Roster { routes: @routes, overdue }
 }

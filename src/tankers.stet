@@ -5,7 +5,9 @@ import ./history { History }
 import ./logbook { Logbook }
 import ./milk { Tank }
 import ./roads { Place }
-import ./roster { Roster, RosterV1 }
+import ./roster { Roster }
+
+part old_saves/tanker_v1
 
 pub const tanker_count = 3
 const tanker_liters = 26_000
@@ -121,26 +123,5 @@ fn Tanker.drive_on(edit self, from: Place, all_farms: [Farm], now: Minute, edit 
   } else {
     next = @stops_left.remove(0)
     @activity = :driving_to_farm(next, now + roads.km_between(from, all_farms[next - 1].place))
-  }
-}
-
-// A tanker as version 1 of District saved it.
-pub data TankerV1 {
-  number: TankerNumber,
-  roster: RosterV1 = RosterV1 {},
-  load: Tank = Tank(tanker_liters),
-  activity: Activity = :parked,
-  stops_left: List<FarmNumber> = [],
-  loads_until_wash: Size = loads_between_washes,
-}
-
-pub fn TankerV1.upgraded(self, saved_at: Minute) -> Tanker {
-  Tanker {
-    number: @number,
-    roster: @roster.upgraded(saved_at),
-    load: @load,
-    activity: @activity,
-    stops_left: @stops_left,
-    loads_until_wash: @loads_until_wash,
   }
 }
