@@ -3,29 +3,35 @@
 // Nothing runs while a player is away. A district's future depends only on its saved state, so each
 // request plays the minutes that have passed since then, and gets what a running service would
 // have.
-import server/store
 import ./calendar { Minute }
 import ./district { District, Plan, Seed }
 import ./roster { Routes }
 import ./service_time { ServiceTime }
 import ./tankers { TankerNumber }
 
+part old_saves/game_v1
+
 // Game minutes to a real minute. At 0 the clock is stopped, and at 24 a day takes an hour.
 pub type Pace = Int where 0 <= it <= 1_440
 
 // It read `minute` when the service had counted `set_at`. That isn't moved up as the district is
 // saved, or each save would lose part of a minute.
-data GameClock { pace: Pace, minute: Minute, set_at: Duration, by_date: DateClock? = none }
-
-// A clock that an earlier build set, which read `minute` on the date `set_at`.
-data DateClock { pace: Pace, minute: Minute, set_at: Moment }
+data GameClock {
+  pace: Pace,
+  minute: Minute,
+  set_at: Duration,
+  by_date: DateClock? = none,  // only in an old save, and only old_saves/game_v1.stet uses it
+}
 
 fn game_minutes(pace: Pace, real: Duration) -> Int { (pace * real.ms()).floor_div(60_000) }
 
 fn GameClock.reading(self, now: ServiceTime) -> Minute {
-  minute = @minute + game_minutes(@pace, now.counted - @set_at)
-  earlier = @by_date else return minute
-  max(minute, earlier.minute + game_minutes(earlier.pace, now.began - earlier.set_at + now.counted))
+  @allow_for_old_save(@minute + game_minutes(@pace, now.counted - @set_at), now)
+}
+
+fn GameClock.skip(edit self, minutes: Size) {
+  @minute += minutes
+  @skip_in_old_save(minutes)
 }
 
 // A minute of the season that has this id.
@@ -42,26 +48,6 @@ pub type Game {
 }
 
 pub Game is Equal
-
-pub Game is store.Row {
-  version = 2
-
-  // When counting begins, this reads what the earlier build would have shown. That's its clock's
-  // reading, or the time of the last order if the date had been set back. Both run on from there.
-  fn upgrade(take old: GameV1) -> Game {
-    clock = GameClock {
-      pace: old.clock.pace,
-      minute: old.district.now,
-      set_at: 0s,
-      by_date: old.clock,
-    }
-
-    Game { district: old.district, clock, season: old.season }
-  }
-}
-
-type GameV1 { district: District, clock: DateClock, season: Text = "" }
-pub GameV1 is store.Row
 
 // The clock starts out stopped, so that there's time to plan.
 pub fn Game.new(seed: Seed, take season: Text) -> Game {
@@ -100,8 +86,7 @@ pub fn Game.set_pace(edit self, pace: Pace, now: ServiceTime) {
 
 pub fn Game.skip(edit self, minutes: Size) {
   @district.run_until(@district.now + minutes)
-  @clock.minute += minutes
-  if edit @clock.by_date is some(earlier) { earlier.minute += minutes }
+  @clock.skip(minutes)
 }
 
 // Whether this is `start` after a skip of these minutes, whether that was made at once or in parts.

@@ -9,7 +9,7 @@ must only panic explicitly
 pub const grace = 54s  // Players are promised a minute at most, and this leaves a little to spare.
 
 pub data ServiceTime {
-  began: Moment,  // the date when counting began, which clocks from earlier builds need
+  began: Moment,  // the date when counting began, which only old_saves/game_v1.stet needs
   counted: Duration,
 }
 
