@@ -49,8 +49,8 @@ spec fn History.allows(self, entry: Entry) -> Bool {
     :dryer_restarted => @is_dryer_held or @is_dryer_cleaned(entry.at)
 
     // A hold is no way round a cleaning.
-    :dryer_held => @is_dryer_running() or @is_dryer_cleaned(entry.at)
-    :dryer_ran_empty => @is_dryer_running()
+    :dryer_held => @says_dryer_is_on() or @is_dryer_cleaned(entry.at)
+    :dryer_ran_empty => @says_dryer_is_on()
     :spilled(_, _) | :set_out(_, _) | :collected(_, _, _, _) | :turned_back(_, _) | :washed(_) =>
       true
   }
@@ -60,7 +60,7 @@ spec fn History.is_load_too_old(self, tanker: Int, now: Int) -> Bool {
   1 <= tanker <= @loads.size and @loads[tanker - 1] is some(milked) and now - milked > 48 * 60
 }
 
-spec fn History.is_dryer_running(self) -> Bool { @dryer_emptied_at is none and not @is_dryer_held }
+spec fn History.says_dryer_is_on(self) -> Bool { @dryer_emptied_at is none and not @is_dryer_held }
 
 spec fn History.is_dryer_cleaned(self, now: Int) -> Bool {
   @dryer_emptied_at is some(emptied) and now - emptied >= 4 * 60
@@ -121,11 +121,11 @@ pub spec fn History.fits_fleet(self, fleet: [Tanker]) -> Bool {
 
 // The dryer stands still from each entry that says it ran empty or was held, until one says that it
 // restarted. The log doesn't yet have the orders for the minute `now`, which only ever leave it
-// running or held, and never cut a cleaning short.
+// on or held, and never cut a cleaning short.
 pub spec fn History.fits_dryer(self, plant: Plant, now: Int) -> Bool {
-  (plant.before_orders is none or plant.dryer is :running | :held)
+  (plant.before_orders is none or plant.dryer is :on | :held)
     and match plant.before_orders else plant.dryer {
-      :running => @is_dryer_running()
+      :on => @says_dryer_is_on()
       :held => @dryer_emptied_at is none and @is_dryer_held
       :stopped(clean_at) => @dryer_emptied_at == some(clean_at - 4 * 60)
         and not @is_dryer_held

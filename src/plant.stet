@@ -14,27 +14,28 @@ const restart_minutes = 2 * hour
 
 pub type Draw = Int where 1 <= it <= 10_000  // liters a minute
 
-// A dryer that has stopped is being cleaned until `clean_at`, and after that it's waiting for milk.
-// One that's held stands until its dispatcher starts it.
-pub type Dryer = running | stopped(clean_at: Minute) | held
+// How the dryer was left, by the last minute that was played or by an order since. One that has run
+// empty is cleaned until `clean_at`, and stays `stopped` until a minute is played in which it
+// restarts. So to learn what it's doing now, ask `Plant.dryer_status`.
+pub type Dryer = on | stopped(clean_at: Minute) | held
+
+pub Dryer is store.Row { on as "running" }
 
 pub type Plant {
   pub readonly draw: Draw,
   pub readonly silo: Int,
   pub readonly dryer: Dryer,
-  // What the dryer was doing before this minute's orders, if any has changed that. The log is only
+  // How the dryer was left before this minute's orders, if any has changed that. The log is only
   // told once the minute is played, since another order may yet undo the change.
   pub readonly before_orders: Dryer? = none,
 }
   claim 0 <= @silo <= @draw * silo_minutes
-  claim @silo > 0 or @dryer is not :running
+  claim @silo > 0 or @dryer is not :on
 
 pub Plant is store.Row
 pub Plant is Equal
 
-pub fn Plant.new(draw: Draw) -> Plant {
-  Plant { draw, silo: draw * opening_minutes, dryer: :running }
-}
+pub fn Plant.new(draw: Draw) -> Plant { Plant { draw, silo: draw * opening_minutes, dryer: :on } }
 
 pub fn Plant.silo_capacity(self) -> Int { @draw * silo_minutes }
 
@@ -51,15 +52,21 @@ pub fn Plant.take_in(edit self, edit load: Tank, now: Minute) {
   @silo += load.drain()
 }
 
-// Whether the dryer will draw milk in the minute that begins at `now`, with no order and no load.
-// Ask this and not `dryer`, which stays `stopped` until the minute of a restart has been played.
-pub fn Plant.is_dryer_running(self, now: Minute) -> Bool {
+// What the dryer will do in a minute, if it gets no order and no load. Orders go by this, and it's
+// what a dispatcher is shown. It's `running` just when it will draw milk.
+pub type DryerStatus = running | cleaning(until: Minute) | waiting_for_milk | held
+
+// For the minute that begins at `now`.
+pub fn Plant.dryer_status(self, now: Minute) -> DryerStatus {
   match @dryer {
-    :running => true
-    :stopped(clean_at) => now >= clean_at and @silo >= @restart_liters()
-    :held => false
+    :on => :running
+    :stopped(clean_at) if now < clean_at => :cleaning(clean_at)
+    :stopped(_) => if @silo >= @restart_liters() { :running } else { :waiting_for_milk }
+    :held => :held
   }
 }
+
+pub fn Plant.is_dryer_running(self, now: Minute) -> Bool { @dryer_status(now) is :running }
 
 pub fn Plant.hold_dryer(edit self, now: Minute) {
   if @is_dryer_running(now) { @switch_dryer(:held) }
@@ -69,10 +76,11 @@ pub type StartRefusal = no_milk | still_cleaning
 
 // Starts the dryer on whatever milk there is, from the minute that begins at `now`.
 pub fn Plant.start_dryer(edit self, now: Minute) {
-  if @is_dryer_running(now) { return }
+  status = @dryer_status(now)
+  if status is :running { return }
   if @silo == 0 { fail StartRefusal.no_milk }
-  if @dryer is :stopped(clean_at) and now < clean_at { fail StartRefusal.still_cleaning }
-  @switch_dryer(:running)
+  if status is :cleaning(_) { fail StartRefusal.still_cleaning }
+  @switch_dryer(:on)
 }
 
 fn Plant.switch_dryer(edit self, dryer: Dryer) {
@@ -88,10 +96,10 @@ pub fn Plant.run_dryer(edit self, now: Minute, edit log: Logbook) {
   claim log.totals.processed - old log.totals.processed == old @silo - @silo
   claim log.adds_to(old log, now)
 
-  // A running dryer draws steadily, and the minute that empties the silo starts a full cleaning.
-  claim if old @dryer is :running { @silo == max(old @silo - @draw, 0) }
-  claim if old @dryer is :running {
-    @dryer == if @silo == 0 { :stopped(now + 1 + 4 * 60) } else { :running }
+  // A dryer that's on draws steadily, and the minute that empties the silo starts a full cleaning.
+  claim if old @dryer is :on { @silo == max(old @silo - @draw, 0) }
+  claim if old @dryer is :on {
+    @dryer == if @silo == 0 { :stopped(now + 1 + 4 * 60) } else { :on }
   }
 
   // A held one stands, however much milk there is. Nothing but an order holds it or lifts a hold.
@@ -104,7 +112,7 @@ pub fn Plant.run_dryer(edit self, now: Minute, edit log: Logbook) {
   // Left to itself, it restarts as soon as it's clean and has two hours' milk, and never sooner.
   claim if old @dryer is :stopped(clean_at) {
     if now >= clean_at and old @silo >= 2 * 60 * @draw {
-      @dryer is :running
+      @dryer is :on
     } else {
       self == Plant { ..old self, before_orders: none }
     }
@@ -127,7 +135,7 @@ pub fn Plant.run_dryer(edit self, now: Minute, edit log: Logbook) {
 
   if not @is_dryer_running(now) { return log.count_stopped_minute() }
   if @dryer is :stopped(_) {
-    @dryer = :running
+    @dryer = :on
     log.record(now, :dryer_restarted)
   }
 

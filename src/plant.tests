@@ -3,7 +3,7 @@ fn Plant.run_for(edit self, from: Minute, until: Minute, edit log: Logbook) {
 }
 
 test "the dryer takes the last of the silo, and stops" {
-  var plant = Plant { draw: 100, silo: 250, dryer: :running }, log = Logbook()
+  var plant = Plant { draw: 100, silo: 250, dryer: :on }, log = Logbook()
   plant.run_for(0, 10, edit log)
   expect plant.silo == 0 and plant.dryer == :stopped(243)
   expect log.totals.processed == 250 and log.totals.dryer_stopped_minutes == 7
@@ -16,14 +16,14 @@ test "a full silo doesn't cut the cleaning short" {
   expect log.totals.processed == 0 and log.totals.dryer_stopped_minutes == 240
 
   plant.run_for(240, 241, edit log)
-  expect plant.dryer is :running and log.totals.processed == 100
+  expect plant.dryer is :on and log.totals.processed == 100
 }
 
 test "a clean dryer waits for two hours' milk" {
   silo = each(11_999, 12_000)
   var plant = Plant { draw: 100, silo, dryer: :stopped(0) }, log = Logbook()
   plant.run_for(500, 501, edit log)
-  expect (plant.dryer is :running) == (silo == 12_000)
+  expect (plant.dryer is :on) == (silo == 12_000)
 }
 
 test "a hold holds a stopped dryer just when it's clean and has two hours' milk" {
@@ -36,7 +36,7 @@ test "a hold holds a stopped dryer just when it's clean and has two hours' milk"
 fn events(log: Logbook) -> List<Text> { log.entries.map(entry => "{entry.at} {entry.event}") }
 
 test "a held dryer draws nothing, however much milk there is, until it's started" {
-  var plant = Plant { draw: 100, silo: 96_000, dryer: :running }, log = Logbook()
+  var plant = Plant { draw: 100, silo: 96_000, dryer: :on }, log = Logbook()
   plant.hold_dryer(0)
   plant.run_for(0, 1_000, edit log)
   expect plant.silo == 96_000 and log.totals.dryer_stopped_minutes == 1_000
@@ -71,9 +71,9 @@ test "no order starts a dryer that has no milk, or cuts a cleaning short" {
 
 test "the log goes by how a minute's orders leave the dryer" {
   cases: List<(Dryer, Text, List<Text>)> = [
-    (:running, "start", []),
-    (:running, "hold start", []),
-    (:running, "hold start hold", ["5 dryer_held"]),
+    (:on, "start", []),
+    (:on, "hold start", []),
+    (:on, "hold start hold", ["5 dryer_held"]),
     (:held, "hold", []),
     (:held, "start hold", []),
     (:held, "start hold start", ["5 dryer_restarted"]),

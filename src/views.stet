@@ -35,37 +35,36 @@ pub fn of_district(game: Game) -> DistrictView {
   }
 }
 
-pub type DryerStatus = running | cleaning | waiting_for_milk | held
+pub type DryerView = running | cleaning | waiting_for_milk | held
 
 pub data PlantView {
   silo_liters: Int,
   silo_capacity: Int,
   liters_an_hour: Int,
-  dryer: DryerStatus,
+  dryer: DryerView,
   runs_empty_at: Text? = none,  // if no more milk comes
   cleaning_until: Text? = none,
   liters_to_restart: Int? = none,
 }
 
 fn of_plant(plant: Plant, now: Minute) -> PlantView {
-  var view = PlantView {
+  status = plant.dryer_status(now)
+  runs_empty_at = now + plant.silo.ceil_div(plant.draw)
+  is_stopped = status is :cleaning(_) | :waiting_for_milk
+  PlantView {
     silo_liters: plant.silo,
     silo_capacity: plant.silo_capacity(),
     liters_an_hour: plant.draw * calendar.hour,
-    dryer: :running,
+    dryer: match status {
+      :running => :running
+      :cleaning(_) => :cleaning
+      :waiting_for_milk => :waiting_for_milk
+      :held => :held
+    },
+    runs_empty_at: if status is :running { calendar.text(runs_empty_at) } else { none },
+    cleaning_until: if status is :cleaning(until) { calendar.text(until) } else { none },
+    liters_to_restart: if is_stopped { plant.restart_liters() } else { none },
   }
-
-  if plant.is_dryer_running(now) {
-    view.runs_empty_at = calendar.text(now + plant.silo.ceil_div(plant.draw))
-  } else if plant.dryer is :stopped(clean_at) {
-    view.dryer = if now < clean_at { :cleaning } else { :waiting_for_milk }
-    if now < clean_at { view.cleaning_until = calendar.text(clean_at) }
-    view.liters_to_restart = plant.restart_liters()
-  } else {
-    view.dryer = :held
-  }
-
-  view
 }
 
 // A dryer is shown as running just when it would draw milk in this minute, if it got no order and
