@@ -13,6 +13,7 @@ import server/saved_state
 import ./access
 import ./accounts
 import ./api
+import ./dryer_proofs
 import ./privacy
 import ./state { database }
 import ./timekeeper { ServiceClock }

@@ -2,10 +2,8 @@
 // without the other.
 import json { Json }
 import ./calendar { Minute }
-import ./district { District }
 import ./farms { Farm, FarmNumber }
 import ./game { Game }
-import ./logbook { Logbook }
 import ./milk { Tank }
 import ./plant { Plant }
 import ./roads
@@ -47,7 +45,7 @@ pub data PlantView {
   liters_to_restart: Int? = none,
 }
 
-fn of_plant(plant: Plant, now: Minute) -> PlantView {
+pub fn of_plant(plant: Plant, now: Minute) -> PlantView {
   status = plant.dryer_status(now)
   runs_empty_at = now + plant.silo.ceil_div(plant.draw)
   is_stopped = status is :cleaning(_) | :waiting_for_milk
@@ -65,30 +63,6 @@ fn of_plant(plant: Plant, now: Minute) -> PlantView {
     cleaning_until: if status is :cleaning(until) { calendar.text(until) } else { none },
     liters_to_restart: if is_stopped { plant.restart_liters() } else { none },
   }
-}
-
-// A dryer is shown as running just when it would draw milk in this minute, if it got no order and
-// no load. Nothing calls this.
-pub fn dryer_does_as_shown(plant: Plant, now: Minute, take log: Logbook) -> Bool {
-  claim result
-
-  var left_alone = copy plant
-  left_alone.run_dryer(now, edit log)
-  (of_plant(plant, now).dryer is :running) == (left_alone.silo < plant.silo)
-}
-
-// If it's shown as running, a hold holds it, and it draws nothing however long it's left. Any other
-// hold changes nothing. Nothing calls this.
-pub fn hold_goes_by_what_is_shown(district: District, until: Minute) -> Bool {
-  claim result
-
-  var held = copy district
-  held.order_dryer(false) catch _ { return false }
-  if of_plant(district.plant, district.now).dryer is not :running { return held == district }
-
-  held.run_until(until)
-  of_plant(held.plant, held.now).dryer is :held
-    and held.log.totals.processed == district.log.totals.processed
 }
 
 pub data TankerView {
