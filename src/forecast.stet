@@ -45,7 +45,7 @@ pub fn of_plan(game: Game, plan: Plan, minutes: Size) -> Forecast {
 // This goes by position in the log and not by time, since the dryer runs empty as a minute ends. So
 // the log may already have an entry for the minute that's about to be played.
 fn trouble_since(earlier: District, later: District) -> List<EntryView> {
-  log_view.page(later, earlier.log.entries.size, later.log.entries.size, true).entries
+  log_view.page(later, from: earlier.log.entries.size, limit: none, only_trouble: true).entries
 }
 
 // Each trip that was overdue is either still overdue for the same tanker, or in `warnings`.
@@ -93,14 +93,19 @@ pub fn comes_true(game: Game, plan: Plan, minutes: Size) -> Bool {
 
   (outcome, otherwise) =
     (report.of_district(adopted.district), report.of_district(left_alone.district))
-  log = adopted.district.log.entries
+  already_logged = game.district.log.entries.size
   shown.from == calendar.text(game.district.now)
     and shown.until == outcome.now
     and shown.district == views.of_district(adopted)
     and shown.report == outcome
     and shown.saving == otherwise.season.cost.total - outcome.season.cost.total
     and shown.trouble
-      == log_view.page(adopted.district, game.district.log.entries.size, log.size, true).entries
+      == log_view.page(
+        adopted.district,
+        from: already_logged,
+        limit: none,
+        only_trouble: true,
+      ).entries
 }
 
 // Adopting a plan drops no overdue trip that its forecast didn't warn of. Nothing calls this.

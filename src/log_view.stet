@@ -10,8 +10,8 @@ pub data LogPage is Json { entries: List<EntryView>, next: Int, has_more: Bool }
 
 pub data EntryView { at: Text, what: Text, text: Text }
 
-// Up to `limit` entries, oldest first, starting at position `from`.
-pub fn page(district: District, from: Size, limit: Size, only_trouble: Bool) -> LogPage {
+// The entries from position `from` on, oldest first. With no `limit`, that's all of them.
+pub fn page(district: District, from: Size, limit: Size?, only_trouble: Bool) -> LogPage {
   var entries = List<EntryView>()
   for position, entry in district.log.entries {
     if position < from or (only_trouble and not is_trouble(entry.event)) { continue }

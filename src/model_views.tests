@@ -1,5 +1,5 @@
-// What a dispatcher should be shown, worked out from the model. Each forecast is made by playing a
-// copy of the model on, to see what happens.
+// What a dispatcher should be shown, worked out from the model. A time that's yet to come, such as
+// `loses_milk_at`, is found by playing a copy of the model on, to see what happens.
 import ./district { Plan }
 import ./forecast { CancelledTrip, Forecast }
 import ./logbook { Totals }

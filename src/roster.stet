@@ -15,7 +15,9 @@ pub type Days = List<Day> where 1 <= it.size <= calendar.season_days
 pub data Route { leaves: TimeOfDay, farms: Stops, days: Days? = none }
 
 // This is enough for a different route every three hours of the season.
-pub type Routes = List<Route> where it.size <= 112
+pub const max_routes = 112
+
+pub type Routes = List<Route> where it.size <= max_routes
 
 fn Route.falls_due(self, now: Minute) -> Bool {
   if @leaves.minutes != calendar.time_of_day(now) { return false }

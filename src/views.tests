@@ -13,7 +13,7 @@ test "a farm that will lose milk at the milking that's about to happen says so" 
   expect of_district(game).farms[0].loses_milk_at == "day 2 06:00"
 }
 
-// A forecast is likeliest to be wrong just as something happens, so half of the looks come at the
+// What's shown is likeliest to be wrong just as something happens, so half of the looks come at the
 // minute of an event, or just after it.
 fn next_look(model: Model, edit rng: random.Rng) -> Int {
   later = model.now + rng.between(0, 1_440)
