@@ -1,34 +1,14 @@
 // Backs the built server's data up and restores it, as README.md says to, with a clock running.
-// PROGRAM is the server's path, and URL its address.
 import exec
 import json
-import settings
 import tasks
 import web
-
-const login = `{"name":"ann","password":"a long password"}`
-
-// Starts the server, and waits until it says that it's ready.
-fn start() -> exec.Child {
-  program = settings.program("PROGRAM") else panic("PROGRAM isn't set")
-  options = exec.Start { output: :pipe, error: :inherit, overrides: exec.any_environment() }
-  :started(server) = exec.start(program, options) else panic("the server didn't start")
-  if Exec.stream(server, :output)?.next() is none { panic("the server didn't start") }
-  server
-}
-
-fn sign_in(path: Url) -> web.Client {
-  url = settings.url("URL") else panic("URL isn't set")
-  var api = web.Client { site: web.site(url) }
-  token = json.parse(api.post(path, :json(login)).body).at("token").text()
-  api.auth = web.bearer_from_secret(token, url)
-  api
-}
+import ./built_server
 
 fn time_shown(api: web.Client) -> Text { json.parse(api.get("/district").body).at("now").text() }
 
 fn main() {
-  var server = start(), api = sign_in("/join")
+  var server = built_server.start(), api = built_server.join()
   _ = api.post("/district", :json(`{"seed":7}`))
   _ = api.request("/district/dryer", web.Request { method: "PUT", body: :json(`{"run":false}`) })
   _ = api.request("/district/clock", web.Request { method: "PUT", body: :json(`{"pace":1440}`) })
@@ -40,14 +20,14 @@ fn main() {
   _ = exec.output("cp -a data backup")
 
   // Restoring has to undo this.
-  server = start()
+  server = built_server.start()
   _ = api.request("/district", web.Request { method: "DELETE" })
   _ = exec.stop(server, :term, 10s)
 
   _ = exec.output("mv data data.old")
   _ = exec.output("cp -a backup data")
-  server = start()
-  api = sign_in("/login")
+  server = built_server.start()
+  api = built_server.log_in()
   restored = time_shown(api)
   if restored < shown { panic("the time went back from {shown} to {restored}") }
 

@@ -1,13 +1,10 @@
-// Plays the largest season on the built server, with real sockets and files. PROGRAM is its path,
-// and URL its address.
+// Plays the largest season on the built server, with real sockets and files.
 import exec
 import json { Json }
-import settings
 import unix
 import web
+import ./built_server
 
-data Login is Json { name: Text, password: Text }
-data Joined is Json { token: Text }
 data Route { leaves: Text, farms: List<Int>, days: List<Int>, km: Int }
 data Routes is Json { routes: List<Route> }
 data Tanker { number: Int, routes: List<Route> }
@@ -31,21 +28,9 @@ fn largest_roster() -> Routes {
   }
 }
 
-// Starts the server, and waits until it says that it's ready.
-fn start() -> exec.Child {
-  program = settings.program("PROGRAM") else panic("PROGRAM isn't set")
-  options = exec.Start { output: :pipe, error: :inherit, overrides: exec.any_environment() }
-  :started(server) = exec.start(program, options) else panic("the server didn't start")
-  if Exec.stream(server, :output)?.next() is none { panic("the server didn't start") }
-  server
-}
-
 fn main() {
-  url = settings.url("URL") else panic("URL isn't set")
-  var api = web.Client { site: web.site(url) }, server = start()
-  login = Login { name: "ann", password: "a long password" }
-  token = api.post_json<Joined>("/join", json.encode(login)).token
-  api.auth = web.bearer_from_secret(copy token, url)
+  var server = built_server.start()
+  api = built_server.join()
   _ = api.post("/district", :json(`{"seed":7}`))
   for tanker in 1..=3 {
     put = web.Request { method: "PUT", body: :json(json.encode(largest_roster())) }
@@ -72,7 +57,7 @@ fn main() {
 
   // The season is really on the disk.
   _ = exec.stop(server, :kill, 0s)
-  server = start()
+  server = built_server.start()
   if api.get_json<Report>("/district/report") != report { panic("the season is lost") }
 
   // The same plan again, with the dryer held all season and the server killed in between.
@@ -81,7 +66,7 @@ fn main() {
   _ = api.request("/district/routes", web.Request { method: "PUT", body: :json(plan) })
   _ = api.request("/district/dryer", web.Request { method: "PUT", body: :json(`{"run":false}`) })
   _ = exec.stop(server, :kill, 0s)
-  server = start()
+  server = built_server.start()
   _ = api.post("/district/skip", :json(`{"hours":336}`))
   held = api.get_json<Report>("/district/report")
   if not held.is_over or held.season.liters_processed != 0 { panic("the held dryer drew milk") }

@@ -1,13 +1,13 @@
 // Starts the built server on version_1/, a data folder that was written when District was at
-// version 1. PROGRAM is the server's path, and URL its address.
+// version 1.
 //
 // There Ann left `old_routes` for tanker 1 in district 7, and skipped to 00:00 on day 2. The last
 // three were overdue.
 import exec
 import io
 import json
-import settings
 import web
+import ./built_server
 
 const old_routes = `{"routes":[{"leaves":"23:00","farms":[5]},`
   + `{"leaves":"23:30","farms":[11],"days":[1,2]},{"leaves":"23:30","farms":[11],"days":[1,3]},`
@@ -31,15 +31,8 @@ fn main() {
   io.make_folders("data")
   for (name, bytes) in old_files { io.save("data/{name}", bytes) }
 
-  program = settings.program("PROGRAM") else panic("PROGRAM isn't set")
-  options = exec.Start { output: :pipe, error: :inherit, overrides: exec.any_environment() }
-  :started(server) = exec.start(program, options) else panic("the server didn't start")
-  if Exec.stream(server, :output)?.next() is none { panic("the server didn't start") }
-
-  url = settings.url("URL") else panic("URL isn't set")
-  var api = web.Client { site: web.site(url) }
-  login = api.post("/login", :json(`{"name":"ann","password":"a long password"}`))
-  api.auth = web.bearer_from_secret(json.parse(login.body).at("token").text(), url)
+  server = built_server.start()
+  api = built_server.log_in()
 
   both = "[{to_farm_11},{to_farm_9}]"
   expect_overdue(api.get("/district"), both)
