@@ -446,6 +446,17 @@ pub fn Model.random_plan(self, edit rng: random.Rng) -> Plan {
   plan
 }
 
+// How many minutes to play next. What's shown is likeliest to be wrong just as something happens,
+// so half of the time this stops short, at the minute of an event or just after it.
+pub fn Model.random_minutes(self, least: Size, most: Size, edit rng: random.Rng) -> Size {
+  minutes = rng.between(least, most)
+  if rng.below(2) == 0 { return minutes }
+  var ahead = Model { ..self, entries: [] }
+  ahead.run_until(@now + minutes)
+  event = rng.choice(ahead.entries) else return minutes
+  event.at - @now + rng.below(2)
+}
+
 // Gives the dryer up to three orders in one minute, and expects the game to refuse the same ones.
 pub fn Model.give_random_dryer_orders(edit self, edit played: Game, edit rng: random.Rng) {
   for _ in 0..rng.between(0, 3) {

@@ -13,35 +13,45 @@ test "a farm that will lose milk at the milking that's about to happen says so" 
   expect of_district(game).farms[0].loses_milk_at == "day 2 06:00"
 }
 
-// What's shown is likeliest to be wrong just as something happens, so half of the looks come at the
-// minute of an event, or just after it.
-fn next_look(model: Model, edit rng: random.Rng) -> Int {
-  later = model.now + rng.between(0, 1_440)
-  if rng.below(2) == 0 { return later }
-  var ahead = copy model
-  ahead.run_until(later)
-  event = rng.choice(ahead.entries[model.entries.size..]) else return later
-  event.at + rng.below(2)
-}
-
-test "the district, the report and the log show what the model has" (seed: Seed, orders_seed: Int) {
+// Plays a season on random orders, and expects the district, the report and the log to show what
+// the model has. With `orders_dryer`, the dryer is also held and started.
+fn play_beside_model(seed: Seed, orders_seed: Int, orders_dryer: Bool) {
   var game = Game(seed, "first"), model = Model(seed), rng = random.new(orders_seed)
   while not game.district.is_over() {
     (tanker, routes) = model.random_orders(edit rng)
     game.leave_routes(tanker, routes)
     model.leave_routes(tanker, routes)
+    if orders_dryer {
+      model.give_random_dryer_orders(edit game, edit rng)
+      expect of_district(game) == model_views.district(model, 0)
+    }
 
-    target = next_look(model, edit rng)
-    game.skip(target - model.now)
-    model.run_until(target)
+    // Orders to the dryer often come in the last minute of a cleaning, or the first after it.
+    minutes = match model.stopped_at {
+      some(stopped) if orders_dryer and model.is_cleaning() =>
+        stopped + rng.between(239, 240) - model.now
+      else => model.random_minutes(0, 1_440, edit rng)
+    }
+
+    game.skip(minutes)
+    model.run_until(model.now + minutes)
+    model.audit(game.district)
     expect of_district(game) == model_views.district(model, 0)
     expect report.of_district(game.district) == model_views.report(model)
   }
 
   for only_trouble in [false, true] {
-    shown = log_view.page(game.district, 0, 100_000, only_trouble).entries
+    shown = log_view.page(game.district, from: 0, limit: none, only_trouble).entries
     expect shown.map(entry => (entry.at, entry.what)) == model_views.log(model, only_trouble)
   }
+}
+
+test "the district, the report and the log show what the model has" (seed: Seed, orders_seed: Int) {
+  play_beside_model(seed, orders_seed, orders_dryer: false)
+}
+
+test "a dryer that's held and started does what the model's does" (seed: Seed, orders_seed: Int) {
+  play_beside_model(seed, orders_seed, orders_dryer: true)
 }
 
 test "an overworked tanker keeps, drops and drives the trips that the model does" (
@@ -59,33 +69,5 @@ test "an overworked tanker keeps, drops and drives the trips that the model does
     game.skip(minutes)
     model.run_until(model.now + minutes)
     model.audit(game.district)
-  }
-}
-
-// Orders often come as something happens, or in the last minute of a cleaning or the first after
-// it.
-test "a dryer that's held and started does what the model's does" (seed: Seed, orders_seed: Int) {
-  var game = Game(seed, "first"), model = Model(seed), rng = random.new(orders_seed)
-  while not game.district.is_over() {
-    (tanker, routes) = model.random_orders(edit rng)
-    game.leave_routes(tanker, routes)
-    model.leave_routes(tanker, routes)
-    model.give_random_dryer_orders(edit game, edit rng)
-    expect of_district(game) == model_views.district(model, 0)
-
-    target = match model.stopped_at {
-      some(stopped) if model.is_cleaning() => stopped + rng.between(239, 240)
-      else => next_look(model, edit rng)
-    }
-
-    game.skip(target - model.now)
-    model.run_until(target)
-    model.audit(game.district)
-    expect report.of_district(game.district) == model_views.report(model)
-  }
-
-  for only_trouble in [false, true] {
-    shown = log_view.page(game.district, 0, 100_000, only_trouble).entries
-    expect shown.map(entry => (entry.at, entry.what)) == model_views.log(model, only_trouble)
   }
 }
