@@ -1,8 +1,7 @@
 import random
-import ./calendar { TimeOfDay }
 import ./model { Model }
 import ./report
-import ./roster { Days, Route, Stops }
+import ./roster { Days, route_at }
 
 test "a season opens with a day's milk on the farms, and none lost" (seed: Seed) {
   district = District(seed)
@@ -26,7 +25,7 @@ test "with no deliveries, the dryer runs for ten hours and never again" (seed: S
 
 test "a district doesn't follow one in which other things happened" {
   var idle = District(7), busy = District(7)
-  busy.leave_routes(1, [Route { leaves: TimeOfDay { minutes: 0 }, farms: [1] }])
+  busy.leave_routes(1, [route_at("00:00", [1])])
   idle.run_until(day)
   busy.run_until(2 * day)
   expect busy.follows(District(7)) and not busy.follows(idle)
@@ -51,10 +50,6 @@ test "a district doesn't follow one whose totals or days it has changed" {
 const odd_days: Days = [1, 3, 5, 7, 9, 11, 13]
 const even_days: Days = [2, 4, 6, 8, 10, 12, 14]
 
-fn route(hours: Int, minutes: Int, take farms: Stops, take days: Days? = none) -> Route {
-  Route { leaves: TimeOfDay { minutes: hours * 60 + minutes }, farms, days }
-}
-
 // Plays district 7 to the end, with a list of routes for each tanker.
 fn season_with(plan: [Routes]) -> report.Results {
   var district = District(7), model = Model(7)
@@ -72,24 +67,24 @@ fn season_with(plan: [Routes]) -> report.Results {
 test "a good plan lets some farms wait a day, and loses almost nothing" {
   results = season_with([
     [
-      route(4, 0, [1, 5, 4], even_days),
-      route(7, 0, [4, 5], odd_days),
-      route(8, 0, [15], odd_days),
-      route(23, 0, [11], even_days),
-      route(23, 30, [2, 7], even_days),
+      route_at("04:00", [1, 5, 4], even_days),
+      route_at("07:00", [4, 5], odd_days),
+      route_at("08:00", [15], odd_days),
+      route_at("23:00", [11], even_days),
+      route_at("23:30", [2, 7], even_days),
     ],
     [
-      route(0, 0, [1, 11, 9], odd_days),
-      route(0, 30, [10, 8], even_days),
-      route(20, 30, [16], odd_days),
-      route(22, 0, [7, 8], odd_days),
+      route_at("00:00", [1, 11, 9], odd_days),
+      route_at("00:30", [10, 8], even_days),
+      route_at("20:30", [16], odd_days),
+      route_at("22:00", [7, 8], odd_days),
     ],
     [
-      route(0, 0, [3, 13, 14], odd_days),
-      route(0, 30, [6], even_days),
-      route(4, 30, [2], even_days),
-      route(8, 0, [13], even_days),
-      route(11, 0, [12, 16], odd_days),
+      route_at("00:00", [3, 13, 14], odd_days),
+      route_at("00:30", [6], even_days),
+      route_at("04:30", [2], even_days),
+      route_at("08:00", [13], even_days),
+      route_at("11:00", [12, 16], odd_days),
     ],
   ])
 
@@ -99,9 +94,9 @@ test "a good plan lets some farms wait a day, and loses almost nothing" {
 
 test "sending everything after the morning milking clogs the yard, and starves the dryer later" {
   results = season_with([
-    [route(7, 0, [10, 7]), route(7, 0, [3, 13, 4]), route(7, 0, [15, 2])],
-    [route(7, 0, [9, 11]), route(7, 0, [5, 6]), route(7, 0, [8])],
-    [route(7, 0, [14, 1]), route(7, 0, [16, 12])],
+    [route_at("07:00", [10, 7]), route_at("07:00", [3, 13, 4]), route_at("07:00", [15, 2])],
+    [route_at("07:00", [9, 11]), route_at("07:00", [5, 6]), route_at("07:00", [8])],
+    [route_at("07:00", [14, 1]), route_at("07:00", [16, 12])],
   ])
 
   expect results.dryer_stopped_minutes > 0 and results.liters_rejected > 0
@@ -109,17 +104,20 @@ test "sending everything after the morning milking clogs the yard, and starves t
 
 test "the distance driven is the length of the routes" {
   // Farm 1 is 22 km from the plant, and farm 3 is 25 km on from it and 31 km from the plant.
-  expect season_with([[route(7, 0, [1])], [], [route(17, 0, [1, 3], odd_days)]]).km_driven
-    == 14 * 44 + 7 * 78
+  expect season_with([
+    [route_at("07:00", [1])],
+    [],
+    [route_at("17:00", [1, 3], odd_days)],
+  ]).km_driven == 14 * 44 + 7 * 78
 }
 
 test "a tanker with a route overdue leaves in the minute that it's unloaded or washed" {
   var district = District(7)
   district.leave_routes(1, [
-    route(0, 0, [1]),
-    route(0, 1, [11]),
-    route(0, 2, [4]),
-    route(0, 3, [2]),
+    route_at("00:00", [1]),
+    route_at("00:01", [11]),
+    route_at("00:02", [4]),
+    route_at("00:03", [2]),
   ])
   district.run_until(10 * 60)
   events = district.log.entries.map(entry => "{entry.at} {entry.event}")

@@ -1,9 +1,8 @@
-import ./calendar { TimeOfDay }
-import ./roster { Route }
+import ./roster { route_at }
 
 fn played_until(minute: Int) -> District {
   var played = District(7)
-  played.leave_routes(2, [Route { leaves: TimeOfDay { minutes: 0 }, farms: [11, 13, 6, 1] }])
+  played.leave_routes(2, [route_at("00:00", [11, 13, 6, 1])])
   played.run_until(minute)
   played
 }

@@ -1,4 +1,4 @@
-import ./roster
+import ./roster { route_at }
 
 test "driving, each kind of lost milk and a stopped dryer all cost money" {
   totals = Totals { km: 100, spilled: 1, dumped: 20, rejected: 500, dryer_stopped_minutes: 60 }
@@ -9,9 +9,7 @@ test "driving, each kind of lost milk and a stopped dryer all cost money" {
 test "the days add up to the season" {
   (minutes, day_count) = each((0, 1), (1_439, 1), (1_440, 2), (9_000, 7), (20_160, 14))
   var played = District(7)
-  played.leave_routes(1, [
-    roster.Route { leaves: calendar.TimeOfDay { minutes: 1_430 }, farms: [1, 2], days: [1, 3] },
-  ])
+  played.leave_routes(1, [route_at("23:50", [1, 2], days: [1, 3])])
   played.run_until(minutes)
 
   report = of_district(played)

@@ -1,12 +1,7 @@
-import ./calendar { TimeOfDay, day }
+import ./calendar { day }
 import ./district { Plan, TankerRoutes }
 import ./farms { FarmNumber }
-import ./roster { Route, Stops }
-
-// A route that's driven once, and falls due at this minute of the season.
-fn once(minute: Int, take farms: Stops) -> Route {
-  Route { leaves: TimeOfDay { minutes: minute % day }, farms, days: [minute / day + 1] }
-}
+import ./roster { Route, route_at }
 
 // In district 7, farm 11 is 13 km from the plant and farm 1 is 22 km. Each farm's oldest milk is
 // good until 06:00 on day 2, and if it's still there at 16:00 it's dumped.
@@ -17,7 +12,7 @@ fn trips_of(plan: Plan, minutes: Size) -> List<Trip> {
 }
 
 test "what happens in the minute at which a sheet ends hasn't come" {
-  plan: Plan = [TankerRoutes { number: 1, routes: [once(10, [11])] }]
+  plan: Plan = [TankerRoutes { number: 1, routes: [route_at("00:10", [11], days: [1])] }]
   expect trips_of(plan, 10).is_empty() and trips_of(plan, 11).size == 1
   expect trips_of(plan, 23)[0].stops.is_empty() and trips_of(plan, 24)[0].stops.size == 1
   expect trips_of(plan, 56)[0] is Trip { back: none, outcome: :unfinished, ended: none, .. }
@@ -27,8 +22,11 @@ test "what happens in the minute at which a sheet ends hasn't come" {
 test "a tanker that comes home empty and leaves in the same minute has two trips" {
   trips = trips_of(
     [
-      TankerRoutes { number: 1, routes: [once(0, [11])] },
-      TankerRoutes { number: 2, routes: [once(0, [11]), once(5, [1])] },
+      TankerRoutes { number: 1, routes: [route_at("00:00", [11], days: [1])] },
+      TankerRoutes {
+        number: 2,
+        routes: [route_at("00:00", [11], days: [1]), route_at("00:05", [1], days: [1])],
+      },
     ],
     40,
   )
@@ -39,9 +37,12 @@ test "a tanker that comes home empty and leaves in the same minute has two trips
 
 test "a farm whose tank is dumped in the minute of the call doesn't spoil the load" {
   // The tanker takes old milk at farm 1, and is at farm 11 for the milking, or just before it.
-  (leaves, call, spoiled_by) = each((910, "day 2 16:00", [1]), (909, "day 2 15:59", [1, 11]))
-  [trip] = trips_of([TankerRoutes { number: 1, routes: [once(day + leaves, [1, 11])] }], 2 * day)
-    else panic("not one trip")
+  (leaves, call, spoiled_by) =
+    each(("15:10", "day 2 16:00", [1]), ("15:09", "day 2 15:59", [1, 11]))
+  [trip] = trips_of(
+    [TankerRoutes { number: 1, routes: [route_at(leaves, [1, 11], days: [2])] }],
+    2 * day,
+  ) else panic("not one trip")
 
   expect trip.stops[1].at == call and trip.spoiled_by == spoiled_by
 }
@@ -49,8 +50,8 @@ test "a farm whose tank is dumped in the minute of the call doesn't spoil the lo
 test "a farm that gave no milk doesn't spoil the load, though its tank had old milk in that minute" {
   trips = trips_of(
     [
-      TankerRoutes { number: 1, routes: [once(day + 600, [11])] },
-      TankerRoutes { number: 2, routes: [once(day + 600, [11, 1])] },
+      TankerRoutes { number: 1, routes: [route_at("10:00", [11], days: [2])] },
+      TankerRoutes { number: 2, routes: [route_at("10:00", [11, 1], days: [2])] },
     ],
     2 * day,
   )
@@ -61,15 +62,20 @@ test "a farm that gave no milk doesn't spoil the load, though its tank had old m
 
 test "milk that's exactly 48 hours old when its load is refused hasn't spoiled it" {
   // Farm 11's oldest milk is then from 06:00 on day 1, and farm 1's from 16:00.
-  (leaves, ended, spoiled_by) = each((870, "day 3 16:00", [11]), (871, "day 3 16:01", [1, 11]))
-  routes = [once(0, [11]), once(420, [1]), once(2 * day + leaves, [1, 11])]
+  (leaves, ended, spoiled_by) =
+    each(("14:30", "day 3 16:00", [11]), ("14:31", "day 3 16:01", [1, 11]))
+  routes = [
+    route_at("00:00", [11], days: [1]),
+    route_at("07:00", [1], days: [1]),
+    route_at(leaves, [1, 11], days: [3]),
+  ]
   trip = trips_of([TankerRoutes { number: 1, routes }], 3 * day)[2]
   expect trip.ended == ended and trip.spoiled_by == spoiled_by
 }
 
 test "a trip that fell due on two days was due on the first, even if the plan drops that day" {
-  backlog = List.filled_by(16, index => once(0, [FarmNumber(index + 1)]))
-  last = Route { ..once(30, [11, 1]), days: [1, 2] }
+  backlog = List.filled_by(16, index => route_at("00:00", [FarmNumber(index + 1)], days: [1]))
+  last = route_at("00:30", [11, 1], days: [1, 2])
   var game = Game(7, "first")
   game.leave_routes(1, backlog + [last])
   game.skip(each(0, 25 * 60))

@@ -1,6 +1,5 @@
-import ./calendar { TimeOfDay }
 import ./logbook { Entry }
-import ./roster { Route, Stops }
+import ./roster { Stops, route_at }
 
 // One tanker, and farms every 10 km along the road east.
 data Road { fleet: List<Tanker>, farms: List<Farm>, log: Logbook = Logbook() }
@@ -8,7 +7,7 @@ data Road { fleet: List<Tanker>, farms: List<Farm>, log: Logbook = Logbook() }
 // The tanker has one route, which leaves at 01:00.
 fn road_with(farm_liters: [Size], take stops: Stops) -> Road {
   var road = Road { fleet: [Tanker { number: 1 }], farms: [] }
-  road.fleet[0].roster.replace_routes([Route { leaves: TimeOfDay { minutes: 60 }, farms: stops }])
+  road.fleet[0].roster.replace_routes([route_at("01:00", stops)])
   for index, liters in farm_liters {
     var tank = Tank(30_000)
     _ = tank.fill(liters, -index)

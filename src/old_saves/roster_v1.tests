@@ -1,12 +1,12 @@
 test "an old roster's overdue route fell due on each of its days before the last order" {
-  route = Route { ..route_at(600, 1), days: [5, 3, 1] }
+  route = route_at("10:00", [1], days: [5, 3, 1])
   (saved_at, fell_due) = each((3_480, [600]), (3_481, [600, 3_480]))
   roster = RosterV1 { routes: [route], overdue: [route] }.upgraded(saved_at)
   expect roster == Roster { routes: [route], overdue: [OverdueTrip { route, fell_due }] }
 }
 
 test "an old roster's overdue routes become one if they're the same trip, in the first's place" {
-  (first, daily) = (Route { ..route_at(0, 1), days: [1] }, route_at(5, 2))
+  (first, daily) = (route_at("00:00", [1], days: [1]), route_at("00:05", [2]))
   routes: Routes = [first, daily, Route { ..first, days: [2] }]
   expect RosterV1 { routes, overdue: routes }.upgraded(1_500).overdue == [
     OverdueTrip { route: first, fell_due: [0, 1_440] },

@@ -3,11 +3,10 @@ import concurrency_check
 import json
 import tasks
 import server/scenarios { TestClient, set_disk_fault, wait }
-import ../calendar { TimeOfDay }
 import ../district { Plan, TankerRoutes }
 import ../model { Model }
 import ../model_views
-import ../roster { Route }
+import ../roster { route_at }
 import ./helpers {
   adopt, dispatcher, hold_dryer, leave_routes, plan_json, routes_json, set_pace, sign_up, skip,
   start_dryer, time_shown, try_plan, with_server,
@@ -111,7 +110,7 @@ type Move =
   | give_up
   | restart
 
-const to_farm_1 = Route { leaves: TimeOfDay { minutes: 30 }, farms: [1] }
+const to_farm_1 = route_at("00:30", [1])
 
 const tanker_2_for_1: Plan = [
   TankerRoutes { number: 1, routes: [] },
