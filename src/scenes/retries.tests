@@ -1,6 +1,6 @@
 // Orders that are sent again with the same Idempotency-Key.
 import tasks
-import server/scenarios
+import server/scenarios { kill, set_disk_fault, start }
 import ./helpers {
   adopt, dispatcher, hold_dryer, is_conflict, leave_routes, plan_of, route_a, skip, start_dryer,
   time_shown, with_key, with_server,
@@ -76,5 +76,21 @@ test "whatever fails, an acknowledged skip is kept and a retry doesn't skip twic
     }
 
     expect time_shown(ann) == "day 1 03:00"
+  })
+}
+
+test "an order whose save failed partway is done just once if it's retried with its key" {
+  with_server(() => {
+    ann = dispatcher("ann")
+    set_disk_fault(:error)
+    unsure = skip(with_key(ann, "k"), 1)
+    expect unsure.status() == 503 and unsure.text_at("error") == "unsure"
+    expect time_shown(ann) == "day 1 00:00"
+
+    restarts = each(false, true)
+    if restarts { kill() }
+    set_disk_fault(:ok)
+    if restarts { start([]) }
+    expect skip(with_key(ann, "k"), 1).status() == 200 and time_shown(ann) == "day 1 01:00"
   })
 }
