@@ -20,68 +20,65 @@
 11. An outage or a full disk moves my season on by one real minute at most.
 
 ## Other rules
-- A season opens at 00:00 on day 1, with the milk of "day 0" in the farms' tanks. That milk and the
-  silo's count as milked. It ends at 00:00 on day 15, and orders are refused from then on. Milk
-  that's still in a tank then costs nothing.
-- The dryer's rate is the district's average yield over the season, rounded down to a liter a minute.
+These are the ones that neither SPEC.md nor README.md gives.
+
+### The season and its milk
+- A season opens with the milk of "day 0" in the farms' tanks. That milk and the silo's count as milked.
+  Milk that's still in a tank when the season ends costs nothing.
 - What's shown for a minute is the district as that minute begins, so a route left at 06:00 can
   leave at 06:00. Within a minute the order is milking, arrivals and pickups, unloading, washing,
   departures, and then the dryer.
+- Milk that's exactly 48 hours old is still good. What a full tanker leaves behind keeps its age.
+- Milk doesn't age in the silo, and a load goes into the silo as its unloading begins.
+- The whole queue waits behind a load that doesn't fit. Tankers that join a queue in the same minute go
+  in the order of their numbers.
+- A tanker that comes home empty doesn't queue, and that trip doesn't count toward its wash.
+
+### Routes and plans
+- A route's `days` are shown as they were sent. They may repeat, but there may be 14 at most. Its `km` may
+  be any whole number that fits in 64 bits.
 - Two of a tanker's routes are the same trip if they have the same time, and the same farms in the
-  same order, whatever their days. It's driven once on a day that they share. `routes` shows both.
-- A trip that falls due while its tanker is busy is overdue, and is driven as soon as that's free,
-  earliest first. It isn't queued again meanwhile, whichever of its routes falls due.
-- New routes don't change a trip that's under way. They keep an overdue trip if one of them is the same
-  trip, and is driven on any day on which it fell due during its present wait. Otherwise it's
-  cancelled, and listing it again doesn't bring it back.
+  same order, whatever their days. It's driven once on a day that they share, and isn't queued again
+  while it's overdue. `routes` shows both.
+- New routes, whether or not they come in a plan, don't change a trip that's under way. They keep an
+  overdue trip if one of them is the same trip, and is driven on any day on which it fell due during its
+  present wait. Otherwise it's cancelled, and listing it again doesn't bring it back. It never moves to
+  another tanker.
 - A kept trip keeps its place, and `overdue` shows the route as it was when it first fell due.
-- A district that was saved at version 1 plays by these rules from its last order on. Its overdue
-  trips stay overdue, and count as having fallen due on each of their days whose leaving time was
-  before that order. Two that are the same trip become one, in the place of the first.
-- A plan gives each tanker that it lists new routes, by the rules above, all at one minute. An overdue
-  trip never moves to another tanker. A plan that lists none is still an order, and is saved.
-- Wherever routes are sent, a `km` may be any whole number that fits in 64 bits, and is ignored.
+
+### Forecasts
 - A forecast's `cancels` go by tanker, and then in the order of its `overdue`, which is earliest first.
 - A forecast stops as `until` begins. A trip that would set out in that minute isn't listed, and a
   call, a return or an unloading in that minute hasn't come. A dryer that runs empty at `until` is in
   its `trouble`, and one that did so at `from` isn't, since the log already has that.
 - A trip's `due` is when it first fell due during its wait, even if the plan no longer lists that day.
-  One that's been overdue since a version 1 save is `due` at the earliest time that it counts as having
-  fallen due, which may be before its wait really began.
 - A farm is in `spoiled_by` if the tanker took some milk there, and the oldest in its tank at that call
   was past the limit when the load was refused.
-- A forecast or an order that's malformed gets 400, even with no district or after the season's end.
-- Milk doesn't age in the silo. The age limit applies until the plant takes a load.
-- A farmer dumps milk that has passed the limit at the next milking, and it's recorded as lost. Until
-  then a tanker that calls will take it, and spoil its load.
-- Milk that's exactly 48 hours old is still good. What a full tanker leaves behind keeps its age.
-- A load goes into the silo as its unloading begins. The whole queue waits behind a load that doesn't
-  fit. Tankers that join a queue in the same minute go in the order of their numbers.
-- A tanker that comes home empty doesn't queue, and that trip doesn't count toward its wash.
-- The dryer's stopped time includes cleaning, waiting for milk and being held.
+
+### The dryer
+- The dryer's rate is the district's average yield over the season, rounded down to a liter a minute.
 - A hold or a start goes by the dryer and the silo as they're shown for that minute, so before any load
-  that's delivered in it. One that changes nothing is still an order, and is saved.
-- A start during a cleaning is refused, and isn't remembered.
-- A dryer that's clean and has 2 hours' milk is `running`, in forecasts too. The log tells of its restart
-  once that minute has been played. Holding it then logs `dryer_held`, and no `dryer_restarted`.
+  that's delivered in it.
 - A dryer that's been started can be held at once, even if it was waiting for milk. A held one needs no
   cleaning. One that's started on a small load and runs empty is cleaned as usual.
 - The log goes by how the dryer was left when a minute is played. So starting a held dryer and holding
   it again in the same minute logs nothing, and doing that to one that was waiting logs `dryer_held`.
-- A forecast plays the dryer as I've left it, on both sides of its `saving`.
-- Players set the pace, and can also stop the clock or skip ahead.
+  Holding one in the minute that it would restart logs `dryer_held`, and no `dryer_restarted`.
+
+### Requests
+- A forecast or an order that's malformed gets 400, even with no district or after the season's end.
+- An order that changes nothing, such as a needless hold or a plan that lists no tanker, is still saved.
+- A page of the log that starts past its end is empty, and its `next` is the log's end.
+- The largest reply that's kept for a retry is 84 KB, so one account's keys can take over 8 GB of memory.
+- A dispatcher may have 16 requests open at once.
+
+### Outages and old saves
 - An outage counts, with the time since the last save before it, for up to 54 seconds. A start that
   can't listen, or can't save, is part of the same outage.
-- A district that an earlier build had left waiting for a clock that was set back opens at the time of
-  its last order, and runs on from there at once.
-- An earlier build's data goes by the date at each start, until this build has first saved to it.
-- A write that repeats its `Idempotency-Key` gets a copy of its first reply, with the time that that
-  had, even if a later one has been shown since. That doesn't count as showing an earlier time, and
-  changes nothing.
-- Looks, which include forecasts, aren't saved, work when the disk is full, and ignore any
-  `Idempotency-Key`. No restart takes a district back to before its last order.
-- A look or an order waits for any order of that dispatcher's that's still being saved, so that nothing
-  is shown and then undone. One that has waited 20 seconds gets 503 `busy`, and changes nothing.
-- A dispatcher may have the replies to 100,000 writes a day kept for retries, whatever their size.
-  They're in memory, and the largest is 84 KB, so one account can take over 8 GB.
-- A dispatcher has one district at a time, and may have 16 requests open at once.
+- An earlier build's data goes by the date at each start, until this build has first saved to it. A
+  district that it had left waiting for a clock that was set back opens at the time of its last order,
+  and runs on from there at once.
+- A district that was saved at version 1 plays by today's rules from its last order on. Its overdue
+  trips stay overdue, and count as having fallen due on each of their days whose leaving time was
+  before that order. The earliest of those is the trip's `due`, which may be before its wait really
+  began. Two that are the same trip become one, in the place of the first.
