@@ -350,8 +350,8 @@ These rules are proved.
   cleaning isn't finished.
 - A hold or a start that's refused, or isn't needed, changes nothing in the district.
 
-It's only tested when the log tells of a hold or a start, and that a season with no order to the dryer
-comes out as it did before there were such orders.
+The minute at which the log tells of a hold or a start is only tested. It's also only tested that a season
+with no order to the dryer comes out as it did before there were such orders.
 
 ### Routes, plans and forecasts
 These rules are proved.
@@ -363,9 +363,9 @@ These rules are proved.
   `from` and skipping ahead. Each overdue trip that the plan would cancel is in its `cancels`.
 - Asking for a forecast changes no saved district.
 
-It's only tested that a route which falls due is driven once, and that `cancels` lists no other trips. So
-is what becomes of an overdue trip: that it's driven, that it's cancelled when it should be, and that it's
-carried over from an old save.
+It's only tested that a route which falls due is driven once, and that `cancels` lists no other trips. It's
+also only tested that an overdue trip is driven, is cancelled when it should be, and is carried over from
+an old save.
 
 ### Time
 The service keeps a count of the real time in which it has run, and every district's clock goes by that
@@ -382,8 +382,8 @@ count. These rules are proved.
   back, its log's entries and finished days stay as they are, no total falls, and nothing is added for
   an earlier time. Every save checks this too.
 
-It's only tested that the service keeps its count as it should. That means that it saves it every ten
-seconds and with each order, runs on only after a save that worked, and takes each look's and order's time
+It's only tested that the service keeps its count as it should. It has to save the count every ten
+seconds and with each order, run on only after a save that worked, and take each look's and order's time
 from it. So a district's pace through outages, changes of date, crashes and disk faults is only tested, as
 is the time at which an earlier build's district opens.
 
